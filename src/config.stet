@@ -1,0 +1,45 @@
+// The helpers file: which fields a lead needs, and the helpers that can be asked for them.
+import json { Json }
+import time
+import unicode
+
+pub type Cents = Int where it >= 0, "can't be negative"
+
+// Headings are matched by `field_name`, so a name in any other form could never match one.
+pub type Field = Text
+  where not it.is_empty() and it == field_name(it), "must be in lower case, with no space around it"
+
+type Name = Text where not it.is_blank() and it != team, "can't be blank or \"team\""
+type Words = List<Text> where it.size > 0, "must name a program"
+type Fields = List<Field> where it.size > 0, "must name a field"
+type Count = Int where it >= 1, "must be at least 1"
+type Timeout = time.Seconds where it > 0s, "must be above 0"
+
+// What the results call the source of a value that was in the leads file.
+pub const team = "team"
+
+pub data Helper {
+  name: Name,
+  command: Words,
+  requires: List<Field>,
+  supplies: Fields,
+  cents: Cents,       // The price of a question, whether or not it's answered.
+  copies: Count = 1,  // Each copy is a process that has one question at a time.
+  timeout: Timeout = 30s,
+}
+
+pub data Config { wanted: Fields = ["size", "industry", "region"], helpers: List<Helper> }
+  where has_distinct_names(helpers), "two helpers have the same name"
+
+pub Helper is Json { timeout as "timeout_seconds" }
+pub Config is Json
+
+fn has_distinct_names(helpers: [Helper]) -> Bool {
+  Set.of(helpers.map(helper => helper.name)).size == helpers.size
+}
+
+// The field that a column with this heading holds.
+pub fn field_name(heading: Str) -> Text { unicode.lower(unicode.trim(heading)) }
+
+// An unknown key is refused, so that a misspelled one doesn't silently take a default.
+pub fn parse(source: [u8]) -> Config { json.decode_strict<Config>(source) }

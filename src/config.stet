@@ -42,4 +42,14 @@ fn has_distinct_names(helpers: [Helper]) -> Bool {
 pub fn field_name(heading: Str) -> Text { unicode.lower(unicode.trim(heading)) }
 
 // An unknown key is refused, so that a misspelled one doesn't silently take a default.
-pub fn parse(source: [u8]) -> Config { json.decode_strict<Config>(source) }
+pub fn parse(source: [u8]) -> Config {
+  var config = json.decode_strict<Config>(source)
+
+  // Listing the same fields another way mustn't make an old question look new.
+  for edit helper in config.helpers {
+    helper.requires.sort()
+    helper.requires.dedup()
+  }
+
+  config
+}

@@ -38,3 +38,8 @@ test "a mistake in a helper is refused" {
 test "two helpers can't share a name" {
   expect parse(file_of("{whois},{whois}")) fails json.Error { .. }
 }
+
+test "required fields are put in one order" {
+  config = parse(file_of(whois.replace(`"email"`, `"name","email","name"`)))
+  expect config.helpers[0].requires == ["email", "name"]
+}

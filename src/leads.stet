@@ -1,0 +1,76 @@
+// A lead: what's known about it, where each value came from, and what a helper may be asked.
+import unicode
+import ./config { Helper }
+
+pub type Source = team | helper(Text)
+
+// A blank is never a value, so it can't stand in for a field that a helper requires.
+pub type Filled = Text where not unicode.trim(it).is_empty()
+
+pub data Value { text: Filled, source: Source }
+
+// It says nothing else about the lead, so leads that agree on these fields share one question.
+pub data Question { helper: Text, fields: List<(Text, Text)> }
+
+pub type Lead { pub readonly values: Map<Text, Value> = Map() }
+  // A field that has a value keeps it, along with its source.
+  claim every method {
+    every field, value in (old self).values { @values.get(field) == value }
+  }
+
+pub fn Lead.new() -> Lead { Lead {} }
+
+pub fn Lead.has(self, field: Str) -> Bool { @values.has(field) }
+
+// Gives the field this value, unless it has one already or the text is blank.
+pub fn Lead.fill(edit self, field: Str, text: Str, take source: Source) {
+  claim if not (old @values).has(field) and not unicode.trim(text).is_empty() {
+    @values.get(field) is some(value) and value.text == text and value.source == old source
+  }
+
+  claim every other: Text {
+    other == field or @values.get(other) == (old @values).get(other)
+  }
+
+  if @has(field) or unicode.trim(text).is_empty() { return }
+  @values[field] = Value { text, source }
+}
+
+// Takes the missing fields from a helper's answer, if it's listed as supplying them.
+pub fn Lead.learn(edit self, helper: Helper, answer: Map<Text, Text>) {
+  // Each new value is one that this helper gave for that field, and names it as the source.
+  claim every field, value in @values {
+    (old @values).has(field)
+      or (answer.get(field) == value.text and value.source == :helper(helper.name))
+  }
+
+  for field in helper.supplies {
+    if answer.get(field) is some(text) { @fill(field, text, :helper(helper.name)) }
+  }
+}
+
+// Returns none if the lead lacks a field that the helper requires.
+pub fn Lead.question_for(self, helper: Helper) -> Question? {
+  claim (result is not none) == helper.requires.all(field => @values.has(field))
+  claim if result is some(question) { @is_subject_of(question, helper) }
+
+  var fields = List<(Text, Text)>()
+  for field in helper.requires {
+    value = try @values.get(field)
+    fields.push((field, unicode.trim(value.text)))
+  }
+
+  Question { helper: helper.name, fields }
+}
+
+// The question is for this helper, and has this lead's value of each required field, and no more.
+pub spec fn Lead.is_subject_of(self, question: Question, helper: Helper) -> Bool {
+  question.helper == helper.name
+    and question.fields.size == helper.requires.size
+    and every at, field in helper.requires {
+      @values.get(field) is some(value)
+        and question.fields[at].0 == field
+        and question.fields[at].1 == unicode.trim(value.text)
+        and not question.fields[at].1.is_empty()
+    }
+}

@@ -38,6 +38,12 @@ fn has_distinct_names(helpers: [Helper]) -> Bool {
   Set.of(helpers.map(helper => helper.name)).size == helpers.size
 }
 
+// Whether the field is wanted, or is one that a helper requires.
+pub fn Config.needs(self, field: Str) -> Bool {
+  @wanted.any(name => name == field)
+    or @helpers.any(helper => helper.requires.any(name => name == field))
+}
+
 // The field that a column with this heading holds.
 pub fn field_name(heading: Str) -> Text { unicode.lower(unicode.trim(heading)) }
 

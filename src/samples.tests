@@ -1,6 +1,7 @@
 // Short ways to write helpers, leads and answers in tests.
-import ./config { Cents, Field, Helper }
-import ./leads { Lead }
+import ./config { Cents, Config, Field, Helper }
+import ./leads { Lead, Question }
+import ./ledger { Ledger, Outcome }
 
 fn field_list(names: Str) -> List<Field> {
   var fields = List<Field>()
@@ -35,4 +36,28 @@ pub fn lead_with(text: Str) -> Lead {
   var lead = Lead.new()
   for field, value in pairs(text) { lead.fill(field, value, :team) }
   lead
+}
+
+// From an e-mail address, whois and then firms cost 7 cents, and dear costs 10.
+pub fn three_helpers() -> Config {
+  Config {
+    wanted: ["size", "region"],
+    helpers: [
+      helper("whois", "email", "domain", 2),
+      helper("firms", "domain", "size region", 5),
+      helper("dear", "email", "domain size region", 10),
+    ],
+  }
+}
+
+pub fn question(to: Str, about: Str) -> Question {
+  Question { helper: to, fields: pairs(about).map((field, value) => (Text(field), Text(value))) }
+}
+
+pub fn answer(fields: Str) -> Outcome { :answered(pairs(fields)) }
+
+// Enters a question that was asked and settled, at no cost.
+pub fn enter(edit book: Ledger, to: Str, about: Str, outcome: Outcome) {
+  expect book.charge(question(to, about), 0) is not none
+  expect book.settle(question(to, about), outcome)
 }

@@ -1,0 +1,121 @@
+// Decides what to do next for one lead, given all that has been asked and answered so far.
+import ./config { Config, Helper }
+import ./leads { Lead, Question }
+import ./ledger { Ledger }
+import ./routes { Offer, Route }
+
+// `cents` is what the rest of the lead's route would cost.
+pub type Plan =
+  | finished
+  | ask(helper: Size, question: Question, cents: i128)
+  | wait(cents: i128)  // A question that this lead would ask is already with a helper.
+  | over_budget(cents: i128)
+  | no_route
+
+pub type Planner {
+  pub readonly config: Config,
+  // Most leads are in one of a few situations, so each is searched once.
+  routes: Map<(List<Text>, List<Offer>), Route?> = Map(),
+}
+
+pub fn Planner.new(config: Config) -> Planner { Planner { config } }
+
+pub fn is_finished(lead: Lead, config: Config) -> Bool {
+  claim result == every field in config.wanted { lead.values.has(field) }
+
+  config.wanted.all(field => lead.has(field))
+}
+
+fn has_use_for(lead: Lead, helper: Helper) -> Bool {
+  helper.supplies.any(field => not lead.has(field))
+}
+
+// Gives the lead the answers that have been paid for already, for it or for another lead.
+//
+// The oldest answer always goes first. So a later run that reads the same ledger arrives at the
+// same values, even where helpers disagree, and doesn't go on to new questions about different
+// ones.
+pub fn catch_up(edit lead: Lead, config: Config, book: Ledger) {
+  // A lookup never overwrites a value.
+  claim every field, value in (old lead).values { lead.values.get(field) == value }
+
+  while not is_finished(lead, config) and learn_oldest_answer(edit lead, config, book) {}
+}
+
+// Returns false if no answer has anything new for the lead.
+fn learn_oldest_answer(edit lead: Lead, config: Config, book: Ledger) -> Bool {
+  var answers = List<(Size, Size, Map<Text, Text>)>()
+  for at, helper in config.helpers {
+    if not has_use_for(lead, helper) { continue }
+    entry = book.entries.get(lead.question_for(helper) else continue) else continue
+    if entry.settled is some(settled) and settled.outcome is :answered(fields) {
+      answers.push((settled.order, at, fields))
+    }
+  }
+
+  answers.sort_by(answer => answer.0)
+  known = lead.values.size
+  for (_, at, fields) in answers {
+    lead.learn(config.helpers[at], fields)
+    if lead.values.size > known { return true }
+  }
+
+  false
+}
+
+// The helpers that this lead could still get something from. An awaited answer has been paid for.
+pub fn offers(lead: Lead, config: Config, book: Ledger, in_service: [Bool]) -> List<Offer> {
+  var found = List<Offer>()
+  for at, helper in config.helpers {
+    if not has_use_for(lead, helper) { continue }
+    if lead.question_for(helper) is some(question) and book.entries.get(question) is some(entry) {
+      if entry.settled is none { found.push(Offer { helper: at, cents: 0 }) }
+    } else if in_service[at] {
+      found.push(Offer { helper: at, cents: helper.cents })
+    }
+  }
+
+  found
+}
+
+// `in_service` says of each helper whether it can be asked. Call `catch_up` first.
+pub fn Planner.plan(edit self, lead: Lead, book: Ledger, in_service: [Bool]) -> Plan {
+  claim identical(@config, old @config)
+
+  // A helper is only asked about a lead that has all of its required fields.
+  claim if result is :ask(at, question, _) {
+    at < @config.helpers.size and lead.is_subject_of(question, @config.helpers[at])
+  }
+
+  if is_finished(lead, @config) { return :finished }
+  usable = offers(lead, @config, book, in_service)
+  route = @cheapest(lead, usable) else return :no_route
+  if route.cents > book.cents_left() { return :over_budget(route.cents) }
+  if usable.any(offer => is_awaited(lead, @config.helpers[offer.helper], book)) {
+    return :wait(route.cents)
+  }
+
+  first = route.steps.first() else panic("an unfinished lead's route has a step")
+  question = lead.question_for(@config.helpers[first.helper])
+    else panic("a route begins with a helper whose required fields are known")
+  :ask(first.helper, question, route.cents)
+}
+
+fn is_awaited(lead: Lead, helper: Helper, book: Ledger) -> Bool {
+  lead.question_for(helper) is some(question)
+    and book.entries.get(question) is some(entry)
+    and entry.settled is none
+}
+
+fn Planner.cheapest(edit self, lead: Lead, usable: List<Offer>) -> Route? {
+  claim identical(@config, old @config)
+
+  // The lead's other columns can't affect its route, and would only make situations look different.
+  known = lead.values.keys().filter(field => @config.needs(field))
+  situation = (known, usable)
+  if @routes.get(situation) is some(route) { return route }
+
+  route = routes.cheapest(@config.helpers, usable, known, @config.wanted)
+  @routes[situation] = route
+  route
+}

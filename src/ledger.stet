@@ -42,6 +42,8 @@ pub fn Ledger.new(budget: Cents) -> Ledger {
 
 pub fn Ledger.cents_left(self) -> Cents { @budget - @spent }
 
+pub fn Ledger.is_awaiting_any(self) -> Bool { @settled_count < @entries.size }
+
 // Pays for a question. Returns none if it has been asked before, or the budget doesn't cover it.
 pub fn Ledger.charge(edit self, question: Question, cents: Cents) -> Ticket? {
   claim (result is not none) == (not (old @entries).has(question) and old @spent + cents <= @budget)

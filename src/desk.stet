@@ -1,0 +1,115 @@
+// Moves many leads along at once, and decides which of them get the helpers and the money.
+//
+// The leads are worked through in passes, in the file's order and a limited number at a time. One
+// that's stuck is left for the next pass, since an answer to another lead may help it. The work is
+// done after a pass that asks nothing.
+import ./config { Config }
+import ./leads { Lead, Question }
+import ./ledger { Ledger, Outcome, Ticket }
+import ./plans { Planner }
+
+pub type AtOnce = Int where it >= 1, "must be at least 1"
+
+// A paid question, for the helper at this position in the config.
+pub type Order { pub readonly helper: Size, pub readonly ticket: Ticket }
+
+pub type Desk {
+  pub readonly planner: Planner,
+  pub readonly leads: List<Lead>,
+  pub readonly book: Ledger,
+  at_once: AtOnce,
+  open: List<Size> = [],  // The leads that are being worked on, in order.
+  next: Size = 0,         // The first lead that this pass hasn't come to.
+  asked_before_pass: Size,
+}
+  // No lead is added or lost, and every value stays as it was.
+  claim every method {
+    @leads.size == (old self).leads.size and every at, lead in (old self).leads {
+      every field, value in lead.values { @leads[at].values.get(field) == value }
+    }
+  }
+
+// What became of a lead in one round. One that stays open holds on to the rest of its route's
+// price.
+type Progress = closed | open(held: i128, order: Order?)
+
+pub fn Desk.new(
+  config: Config,
+  take leads: List<Lead>,
+  take book: Ledger,
+  at_once: AtOnce,
+) -> Desk {
+  asked_before_pass = book.entries.size
+  Desk { planner: Planner.new(config), leads, book, at_once, asked_before_pass }
+}
+
+pub fn Desk.is_done(self) -> Bool { @is_pass_over() and @book.entries.size == @asked_before_pass }
+
+fn Desk.is_pass_over(self) -> Bool {
+  @open.is_empty() and @next == @leads.size and not @book.is_awaiting_any()
+}
+
+// Replans every open lead, and pays for each question that can go out now. `in_service` says of
+// each helper whether it can be asked at all, and `reserve` sets aside one of its copies if any is
+// free.
+//
+// A lead may only spend what the open leads before it won't need. Otherwise a tight budget would go
+// on the first steps of many leads, and finish none.
+pub fn Desk.dispatch(edit self, in_service: [Bool], reserve: fn(Size) -> Bool) -> List<Order> {
+  if @is_pass_over() { (@next, @asked_before_pass) = (0, @book.entries.size) }
+
+  var orders = List<Order>(), open = List<Size>(), held = i128(0)
+  var carried = @open.reversed()
+  while open.size < @at_once {
+    at = carried.pop() else @admit() else break
+    if take @advance(at, held, in_service, reserve) is :open(cents, order) {
+      open.push(at)
+      held += cents
+      if take order is some(paid) { orders.push(paid) }
+    }
+  }
+
+  @open = open
+  orders
+}
+
+fn Desk.admit(edit self) -> Size? {
+  if @next == @leads.size { return none }
+  @next += 1
+  @next - 1
+}
+
+// `held` is the money that earlier leads are counting on.
+fn Desk.advance(
+  edit self,
+  at: Size,
+  held: i128,
+  in_service: [Bool],
+  reserve: fn(Size) -> Bool,
+) -> Progress {
+  // A question is new, is charged at its helper's price, and is about a lead that has all that the
+  // helper requires.
+  claim if result is :open(_, some(order)) {
+    spec helper = @planner.config.helpers[order.helper]
+    @leads[at].is_subject_of(order.ticket.question, helper)
+      and not (old self).book.entries.has(order.ticket.question)
+      and @book.entries.has(order.ticket.question)
+      and @book.spent == (old self).book.spent + helper.cents
+  }
+
+  plans.catch_up(edit @leads[at], @planner.config, @book)
+  match @planner.plan(@leads[at], @book, in_service) {
+    :finished | :over_budget(_) | :no_route => :closed
+    :wait(cents) => :open(cents, none)
+    :ask(helper, question, cents) => {
+      if held + cents > @book.cents_left() or not reserve(helper) { return :open(cents, none) }
+      price = @planner.config.helpers[helper].cents
+      ticket = @book.charge(question, price) else panic("a plan's question is new and affordable")
+      :open(cents - price, Order { helper, ticket })
+    }
+  }
+}
+
+pub fn Desk.settle(edit self, question: Question, outcome: Outcome) {
+  if not @book.settle(question, outcome) { panic("a question that was sent has one outcome") }
+}

@@ -1,0 +1,27 @@
+import csv
+import ./samples { lead_with, three_helpers }
+
+test "a blank cell is a missing field, and a heading's case and spaces don't matter" {
+  sheet = parse("\u{feff}Email, Size \r\na,10\r\n\r\nb, \r\n", three_helpers())
+  expect sheet.leads == [lead_with("email=a size=10"), lead_with("email=b")]
+  expect sheet.columns.map(column => column.heading) == ["Email", " Size ", "region", "domain"]
+}
+
+test "a quoted cell is kept as it was entered" {
+  sheet = parse("name\n\" Acme, \"\"Inc\"\"\nUK\"\n", three_helpers())
+  expect sheet.leads[0].values["name"].text == " Acme, \"Inc\"\nUK"
+}
+
+test "headings that would be ambiguous are refused" {
+  expect parse("size,SIZE\n", three_helpers()) fails BadHeading.repeated("size")
+  expect parse("Source of size\n", three_helpers()) fails BadHeading.reserved("source of size")
+  expect parse("why unfinished\n", three_helpers()) fails BadHeading.reserved("why unfinished")
+  expect parse("", three_helpers()) fails BadHeading.none_at_all
+}
+
+test "a row with too few or too many cells is refused" {
+  expect parse("a,b\n1,2\n{each("1", "1,2,3")}\n", three_helpers()) fails csv.ParseError {
+    line: 3,
+    ..,
+  }
+}

@@ -38,6 +38,8 @@ fn has_distinct_names(helpers: [Helper]) -> Bool {
   Set.of(helpers.map(helper => helper.name)).size == helpers.size
 }
 
+pub fn Helper.can_supply(self, field: Str) -> Bool { @supplies.any(name => name == field) }
+
 // Whether the field is wanted, or is one that a helper requires.
 pub fn Config.needs(self, field: Str) -> Bool {
   @wanted.any(name => name == field)

@@ -24,21 +24,15 @@ pub fn cheapest(helpers: [Helper], offers: [Offer], known: [Text], wanted: [Text
   search.best
 }
 
-// The wanted fields that would still be missing after every offer had been taken.
-pub fn out_of_reach(
-  helpers: [Helper],
-  offers: [Offer],
-  known: [Text],
-  wanted: [Text],
-) -> List<Text> {
-  reached = Search { helpers, known, wanted }.walk(offers).fields
-  wanted.filter(field => not reached.has(field))
+// The fields that the lead would have after every offer had been taken.
+pub fn reachable(helpers: [Helper], offers: [Offer], known: [Text]) -> Set<Text> {
+  Search { helpers, known, wanted: [] }.walk(offers).fields
 }
 
 fn total(offers: [Offer]) -> i128 { offers.sum(offer => i128(offer.cents)) }
 
 fn Search.supplies(self, offer: Offer, field: Str) -> Bool {
-  @helpers[offer.helper].supplies.any(supplied => supplied == field)
+  @helpers[offer.helper].can_supply(field)
 }
 
 // Takes the cheapest offer that's ready each time, so that a miss comes before much is spent.
@@ -67,11 +61,11 @@ fn Search.explore(edit self, chosen: [Offer], others: [Offer]) {
     return
   }
 
-  reachable = @walk(chosen + others).fields
+  in_reach = @walk(chosen + others).fields
   needed = @needed(chosen, walk.fields)
-  if not needed.all(field => reachable.has(field)) { return }
+  if not needed.all(field => in_reach.has(field)) { return }
 
-  var usable = others.filter(offer => @is_ready(offer, reachable))
+  var usable = others.filter(offer => @is_ready(offer, in_reach))
   unsupplied = needed.filter(field => not chosen.any(offer => @supplies(offer, field)))
   if not @is_improvement(total(chosen) + @least_cost(unsupplied, usable)) { return }
 

@@ -47,9 +47,9 @@ test "prices may add up to more than an Int holds" {
   expect route(helpers, "x", "z") == "a b: 18446744073709551614"
 }
 
-test "the fields that no route reaches are named" {
+test "a field is out of reach if its only supplier is" {
   helpers = [helper("a", "x", "size", 1), helper("b", "y", "region", 1)]
-  expect out_of_reach(helpers, offers_of(helpers), ["x"], ["size", "region"]) == ["region"]
+  expect reachable(helpers, offers_of(helpers), ["x"]).keys() == ["x", "size"]
 }
 
 test "twenty fields with three suppliers each are planned without trying every mix" {

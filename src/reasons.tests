@@ -1,0 +1,33 @@
+import ./samples { answer, enter, lead_with, three_helpers }
+
+fn reason(entered: Str, book: Ledger, in_service: [Bool] = [true, true, true]) -> Text? {
+  var planner = Planner.new(three_helpers()), lead = lead_with(entered)
+  plans.catch_up(edit lead, planner.config, book)
+  why_unfinished(edit planner, lead, book, in_service)
+}
+
+test "a finished lead has no reason" { expect reason("size=1 region=EU", Ledger.new(0)) is none }
+
+test "a lead with a route was stopped by the budget, or by the end of the run" {
+  expect reason("email=a", Ledger.new(6))
+    == "over budget: the cheapest route costs 7c, with 6c left"
+  expect reason("email=a", Ledger.new(7)) == "stopped: the run ended first"
+}
+
+test "a lead with too little to go on is told what each helper needs" {
+  expect reason("name=Ann size=1", Ledger.new(100))
+    == "no route to region: firms needs domain; dear needs email; whois needs email; "
+      + "no helper supplies email"
+}
+
+test "each helper that failed a lead is named" {
+  var book = Ledger.new(100)
+  enter(edit book, "whois", "email=a", answer("domain=x"))
+  enter(edit book, "firms", "domain=x", answer("size=1"))
+  expect reason("email=a", book, [true, true, false])
+    == "no route to region: firms found no region; dear is out of service"
+
+  enter(edit book, "dear", "email=a", :timed_out)
+  expect reason("email=a", book)
+    == "no route to region: firms found no region; dear didn't answer in time"
+}

@@ -1,0 +1,34 @@
+import ./samples { answer, helper, question }
+
+fn read(line: Str) -> Outcome? {
+  read_reply(line, 7, helper("firms", "domain", "size region", 1))
+}
+
+test "a question is one line of JSON" {
+  expect question_line(7, question("firms", "a=1 b=2"))
+    == `{"id":7,"fields":{"a":"1","b":"2"}}` + "\n"
+}
+
+test "no value can break out of its line" (text: Text) {
+  line = question_line(1, Question { helper: "firms", fields: [("name", text)] })
+  expect line.count("\n") == 1
+  expect json.parse(line).at("fields").at("name").text() == text
+}
+
+test "strings and numbers are values" {
+  expect read(`{"id":7,"fields":{"size":1.50,"region":" EU "}}`) == answer("size=1.50 region=EU")
+}
+
+test "an answer with nothing that the helper supplies is a miss" {
+  fields = each(`{}`, `{"size":null,"region":" "}`, `{"size":[1],"region":true}`, `{"phone":"1"}`)
+  expect read("\{\"id\":7,\"fields\":{fields}}") == answer("")
+}
+
+test "a reply with no fields is unusable" {
+  expect read(each(`{"id":7,"error":"no credit"}`, `{"id":7,"fields":[]}`)) == :bad_answer
+}
+
+test "a line without the question's id isn't its reply" {
+  line = each(`{"id":6,"fields":{"size":"1"}}`, `{"fields":{"size":"1"}}`, "ready", "", "7")
+  expect read(line) is none
+}

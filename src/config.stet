@@ -26,6 +26,7 @@ pub data Helper {
   cents: Cents,       // The price of a question, whether or not it's answered.
   copies: Count = 1,  // Each copy is a process that has one question at a time.
   timeout: Timeout = 30s,
+  max_line_bytes: Size = 1 << 20,  // So that a runaway helper can't use up the memory.
 }
 
 pub data Config { wanted: Fields = ["size", "industry", "region"], helpers: List<Helper> }

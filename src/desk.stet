@@ -11,7 +11,7 @@ import ./plans { Planner }
 pub type AtOnce = Int where it >= 1, "must be at least 1"
 
 // A paid question, for the helper at this position in the config.
-pub type Order { pub readonly helper: Size, pub readonly ticket: Ticket }
+pub data Order { helper: Size, ticket: Ticket }
 
 pub type Desk {
   pub readonly planner: Planner,

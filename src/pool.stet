@@ -1,0 +1,233 @@
+// The helpers' processes. Each copy of a helper is a worker, which has one question at a time, so a
+// worker that hangs or dies takes only that question with it.
+import children { Children }
+import exec
+import streams { LineReader }
+import system
+import tasks
+import ./config { Helper }
+import ./desk { Order }
+import ./leads { Question }
+import ./ledger { Outcome }
+import ./protocol
+
+// A helper that's broken would otherwise be paid for a question about every lead.
+const max_failures_in_a_row = 5
+
+// How long a worker has to exit, after its input is closed and again after SIGTERM.
+const grace = 2s
+
+pub data Reply { question: Question, outcome: Outcome }
+pub data CannotStart { helper: Text, reason: LogLine }
+
+pub CannotStart is Shown {
+  fn text(self) -> LogLine { "can't start the helper {@helper}: {@reason}" }
+}
+
+data Asked { id: Int, question: Question, deadline: MonotonicTime }
+type State = down | idle | reserved | asking(Asked) | stopping
+
+type Worker {
+  helper: Size,
+  state: State = :down,
+  lines: LineReader,
+  has_strayed: Bool = false,  // Whether it has printed a line that wasn't a reply.
+}
+
+pub type Pool {
+  helpers: List<Helper>,
+  pub readonly in_service: List<Bool>,
+  failures_in_a_row: List<Size>,
+  workers: List<Worker> = [],
+  processes: Children<Size>,  // By the worker's position.
+  last_id: Int = 0,
+  replies: List<Reply> = [],
+}
+
+// Starts every worker, so that a mistake in a command shows before anything is spent.
+pub fn Pool.start(helpers: [Helper]) -> Pool {
+  var pool = Pool {
+    helpers: copy helpers,
+    in_service: List.filled(helpers.size, true),
+    failures_in_a_row: List.filled(helpers.size, 0),
+    processes: Children<Size>.new(system.no_limit),
+  }
+
+  for at, helper in helpers {
+    for _ in 0..helper.copies {
+      pool.workers.push(Worker {
+        helper: at,
+        lines: LineReader.new_fail_fast(helper.max_line_bytes),
+      })
+
+      pool.start_worker(pool.workers.size - 1)
+    }
+  }
+
+  pool
+}
+
+fn Pool.start_worker(edit self, at: Size) {
+  which = @workers[at].helper
+  helper = @helpers[which]
+  options = exec.Start {
+    input: :pipe,
+    output: :pipe,
+    error: :inherit,
+    // It doesn't get the terminal's Ctrl-C, and whatever it starts ends when it does.
+    group: :tree(0s),
+  }
+
+  started = exec.start(exec.any_program(helper.command[0], helper.command[1..]), options)
+  match started {
+    :started(_) => {}
+    :not_runnable => fail CannotStart { helper: helper.name, reason: "it isn't a program" }
+    :failed(cause) => fail CannotStart { helper: helper.name, reason: "{cause}" }
+  }
+
+  if not @processes.add(at, started, forever, exec.StopOptions { grace }) {
+    panic("a worker is only started while it's down")
+  }
+
+  @workers[at] = Worker {
+    helper: which,
+    state: :idle,
+    lines: LineReader.new_fail_fast(helper.max_line_bytes),
+  }
+}
+
+// Sets a worker aside for `ask`, restarting one if need be. Returns false if none is free.
+pub fn Pool.reserve(edit self, helper: Size) -> Bool {
+  if not @in_service[helper] { return false }
+  at = @find_worker(helper, :idle) else @find_worker(helper, :down) else return false
+  if @workers[at].state is :down {
+    @start_worker(at) catch e {
+      @take_out_of_service(helper, "it can't be restarted: {e.reason}")
+      return false
+    }
+  }
+
+  @workers[at].state = :reserved
+  true
+}
+
+fn Pool.find_worker(self, helper: Size, state: State) -> Size? {
+  @workers.find_where(worker => worker.helper == helper and worker.state == state)
+}
+
+pub fn Pool.ask(edit self, take order: Order) {
+  at = @find_worker(order.helper, :reserved) else panic("each order has a reserved worker")
+  question = order.ticket.question
+  @last_id += 1
+  deadline = Clock.monotonic() + @helpers[order.helper].timeout
+  @workers[at].state = :asking(Asked { id: @last_id, question, deadline })
+
+  // If the worker no longer takes input, its exit or the deadline settles the question.
+  _ = @processes.send(at, protocol.question_line(@last_id, question))
+}
+
+// Whether there's something for `wait` to wait for.
+pub fn Pool.is_busy(self) -> Bool {
+  @workers.any(worker => worker.state is :asking(_) | :stopping)
+}
+
+// Waits until a worker prints, exits or runs out of time. Canceling this loses nothing.
+pub fn Pool.wait(edit self) {
+  var time = forever
+  now = Clock.monotonic()
+  for worker in @workers {
+    if worker.state is :asking(asked) { time = min(time, max(asked.deadline - now, 0s)) }
+  }
+
+  tasks.limit_waits(time, () => @processes.wait())
+}
+
+// Returns what has come of the questions since the last call. Each question has one reply.
+pub fn Pool.take_replies(edit self) -> List<Reply> {
+  while @processes.next() is some(event) {
+    match take event {
+      :output(at, bytes) => @read_output(at, bytes, false)
+      :exited(at, _) => {
+        @read_output(at, [], true)
+        @conclude(at, :helper_ended)
+        @workers[at].state = :down
+      }
+      :error(_, _) | :writable(_) => {}
+    }
+  }
+
+  // The output comes first, so that an answer isn't lost because this program was slow to read it.
+  now = Clock.monotonic()
+  for at in 0..@workers.size {
+    if @workers[at].state is :asking(asked) and asked.deadline <= now { @give_up(at, :timed_out) }
+  }
+
+  replace(edit @replies, [])
+}
+
+fn Pool.read_output(edit self, at: Size, take bytes: List<u8>, has_ended: Bool) {
+  while @workers[at].state is not :stopping {
+    has_line = @workers[at].lines.next_from_buffer(edit bytes, has_ended) catch _ {
+      return @give_up(at, :bad_answer)
+    }
+
+    if not has_line { return }
+    @read_line(at)
+  }
+}
+
+fn Pool.read_line(edit self, at: Size) {
+  edit worker = @workers[at]
+  helper = @helpers[worker.helper]
+  if worker.state is :asking(asked)
+      and protocol.read_reply(worker.lines.line(), asked.id, helper) is some(outcome) {
+    @conclude(at, outcome)
+  } else if not worker.has_strayed {
+    worker.has_strayed = true
+    Log.line("leads: ignoring output from {helper.name} that isn't a reply to its question")
+  }
+}
+
+// Settles the worker's question, if it has one, and stops the worker.
+fn Pool.give_up(edit self, at: Size, outcome: Outcome) {
+  @conclude(at, outcome)
+  @workers[at].state = :stopping
+  @processes.stop(at)
+}
+
+fn Pool.conclude(edit self, at: Size, outcome: Outcome) {
+  :asking(asked) = @workers[at].state else return
+  @replies.push(Reply { question: asked.question, outcome })
+  @workers[at].state = :idle
+
+  helper = @workers[at].helper
+  @failures_in_a_row[helper] = if outcome is :answered(_) {
+    0
+  } else {
+    @failures_in_a_row[helper] + 1
+  }
+
+  if @failures_in_a_row[helper] >= max_failures_in_a_row {
+    @take_out_of_service(helper, "{max_failures_in_a_row} questions in a row got no answer")
+  }
+}
+
+fn Pool.take_out_of_service(edit self, helper: Size, reason: LogLine) {
+  if not @in_service[helper] { return }
+  @in_service[helper] = false
+  Log.line("leads: {@helpers[helper].name} is out of service for this run: {reason}")
+}
+
+// Closes the workers' input, which asks them to exit, and stops those that don't.
+pub fn Pool.shut_down(edit self) {
+  for at in 0..@workers.size { @processes.close(at) }
+  tasks.limit_waits(
+    grace,
+    () => while not @processes.is_empty() and not tasks.is_canceled() {
+      @processes.wait()
+      while @processes.next() is not none {}
+    },
+  )
+
+  @processes.stop_all()
+}

@@ -1,0 +1,113 @@
+import exec { FakeExec, FakeStreams, Script, ScriptStep, Scripts }
+import sim
+import system { FakeLog }
+import ./ledger { Ledger }
+import ./samples { answer, helper, question }
+
+with Exec, Scripts = FakeExec.new(), Net = FakeStreams.new(), Log = FakeLog.new()
+
+// Each worker waits for a question, takes these steps, and exits.
+fn pool_that(steps: [ScriptStep], copies: Int = 1) -> Pool {
+  Exec.register("firms", Script { steps: [ScriptStep.read_until("\n")] + steps })
+  Pool.start([Helper { ..helper("firms", "domain", "size", 1), copies, max_line_bytes: 100 }])
+}
+
+fn reply(id: Int, size: Int) -> Text { "\{\"id\":{id},\"fields\":\{\"size\":{size}}}" }
+
+fn Pool.send(edit self, domain: Str) {
+  var book = Ledger.new(1)
+  ticket = book.charge(question("firms", "domain={domain}"), 1) else panic("it's the first")
+  expect @reserve(0)
+  @ask(Order { helper: 0, ticket })
+}
+
+fn Pool.outcomes(edit self) -> List<Outcome> {
+  var found = List<Outcome>()
+  while @is_busy() {
+    @wait()
+    for one in @take_replies() { found.push(one.outcome) }
+  }
+
+  found
+}
+
+test "one process answers one question after another, and exits when its input ends" {
+  var pool = pool_that([
+    :stdout("{reply(1, 10)}\n"),
+    :read_until("\n"),
+    :stdout("{reply(2, 20)}\n"),
+    :read_to_end,
+  ])
+
+  pool.send("a")
+  expect not pool.reserve(0)
+  expect pool.outcomes() == [answer("size=10")]
+  pool.send("b")
+  expect pool.outcomes() == [answer("size=20")]
+  pool.shut_down()
+  expect Exec.calls.size == 1 and Exec.stdin_of(0).lines().size == 2
+  expect not Exec.signals.has(:term)
+}
+
+test "an answer may come in pieces, after other output, and with no line ending" {
+  line = reply(1, 10)
+  var pool = pool_that([:stdout("hi\n{reply(9, 99)}\n{line[..5]}"), :sleep(1s), :stdout(line[5..])])
+  pool.send("a")
+  expect pool.outcomes() == [answer("size=10")]
+  expect Log.lines.size == 1
+}
+
+test "a late answer is dropped, and its worker is replaced" {
+  Exec.register_once("firms", Script {
+    steps: [:sleep(31s), :stdout("{reply(1, 10)}\n"), :sleep(1h)],
+    ignores_signals: true,
+  })
+
+  var pool = pool_that([:stdout("{reply(2, 20)}\n")])
+  pool.send("a")
+  expect pool.outcomes() == [Outcome.timed_out]
+  pool.send("b")
+  expect pool.outcomes() == [answer("size=20")] and Exec.calls.size == 2
+}
+
+test "copies work at the same time" {
+  sim.set_max_delay(0ms)
+  var pool = pool_that([:sleep(10s)], copies: 3)
+  began = Clock.monotonic()
+  for domain in ["a", "b", "c"] { pool.send(domain) }
+  expect pool.outcomes().size == 3 and Clock.monotonic() - began < 11s
+}
+
+test "a line that's too long is an unusable answer" {
+  var pool = pool_that([:stdout("x".repeat(200) + "\n"), :read_to_end])
+  pool.send("a")
+  expect pool.outcomes() == [Outcome.bad_answer]
+}
+
+test "a line with no end is given up on as soon as it's too long" {
+  var pool = pool_that([:stdout("x".repeat(200)), :read_to_end])
+  pool.send("a")
+  expect pool.outcomes() == [Outcome.bad_answer]
+}
+
+test "a helper is taken out of service after five failures in a row" {
+  var pool = pool_that([])
+  for at in 0..5 {
+    pool.send("{at}")
+    expect pool.outcomes() == [Outcome.helper_ended]
+  }
+
+  expect pool.in_service == [false] and not pool.reserve(0)
+}
+
+test "a helper that can't be restarted is taken out of service before it's paid" {
+  var pool = pool_that([])
+  pool.send("a")
+  _ = pool.outcomes()
+  Exec.scripts.clear()
+  expect not pool.reserve(0) and pool.in_service == [false]
+}
+
+test "a missing program is found out at the start" {
+  expect Pool.start([helper("nowhere", "a", "b", 1)]) fails CannotStart { helper: "nowhere", .. }
+}

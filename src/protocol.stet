@@ -30,7 +30,6 @@ pub fn read_reply(line: [u8], id: Int, helper: Helper) -> Outcome? {
 }
 
 // A number keeps the digits that it was written with. Anything else but a string is no value.
-fn text_of(value: json.Node) -> Text? {
-  if value.as_text() is some(text) { return Text(text) }
-  if value.as_float() is not none { value.json() } else { none }
+fn text_of(node: json.Node) -> Text? {
+  if node.value() is :text(text) | :number(text) { Text(text) } else { none }
 }

@@ -1,4 +1,5 @@
 // A lead: what's known about it, where each value came from, and what a helper may be asked.
+import json { Json }
 import unicode
 import ./config { Helper }
 
@@ -11,6 +12,8 @@ pub data Value { text: Filled, source: Source }
 
 // It says nothing else about the lead, so leads that agree on these fields share one question.
 pub data Question { helper: Text, fields: List<(Text, Text)> }
+
+pub Question is Json
 
 pub type Lead { pub readonly values: Map<Text, Value> = Map() }
   // A field that has a value keeps it, along with its source.

@@ -1,4 +1,5 @@
 // Every question that has been paid for, and what came of it.
+import json { Json }
 import ./config { Cents }
 import ./leads { Question }
 
@@ -8,6 +9,10 @@ pub type Outcome =
   | helper_ended
   | bad_answer
   | interrupted
+
+pub data Reply { question: Question, outcome: Outcome }
+
+pub Reply is Json
 
 // `order` counts the questions that were settled before this one.
 pub data Settled { order: Size, outcome: Outcome }

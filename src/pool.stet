@@ -8,7 +8,7 @@ import tasks
 import ./config { Helper }
 import ./desk { Order }
 import ./leads { Question }
-import ./ledger { Outcome }
+import ./ledger { Outcome, Reply }
 import ./protocol
 
 // A helper that's broken would otherwise be paid for a question about every lead.
@@ -17,7 +17,6 @@ const max_failures_in_a_row = 5
 // How long a worker has to exit, after its input is closed and again after SIGTERM.
 const grace = 2s
 
-pub data Reply { question: Question, outcome: Outcome }
 pub data CannotStart { helper: Text, reason: LogLine }
 
 pub CannotStart is Shown {

@@ -1,0 +1,70 @@
+import system { Disks, FakeDisk, FakeLog }
+import ./ledger { Outcome }
+import ./samples { answer, question }
+
+with Fs, Disk, Disks, FileInfo, FileControl = FakeDisk.new(), Log = FakeLog.new()
+
+fn about(domain: Str) -> Question { question("firms", "domain={domain}") }
+
+// Records a question about each domain in a line of its own, along with the previous one's answer.
+fn ask(domains: [Str]) {
+  var (journal, book) = open("journal", 100)
+  var replies = List<Reply>()
+  for domain in domains {
+    ticket = book.charge(about(domain), 5) else panic("it's new")
+    journal.record(replies, [Order { helper: 0, ticket }])
+    replies = [Reply { question: about(domain), outcome: answer("size=1") }]
+  }
+}
+
+fn reopened(budget: Cents = 100) -> Ledger { open("journal", budget).1 }
+
+test "the next run knows the answers, and still counts the question that got none" {
+  ask(["a", "b"])
+  book = reopened()
+  expect book.spent == 10
+  expect book.entries[about("a")].settled?.outcome == answer("size=1")
+  expect book.entries[about("b")].settled?.outcome == Outcome.interrupted
+}
+
+test "a budget below what has been spent is refused" {
+  ask(["a", "b"])
+  expect reopened(10).cents_left() == 0
+  expect reopened(9) fails Unusable.over_budget(10)
+}
+
+test "a second run is kept out" {
+  _first = open("journal", 100)
+  expect reopened() fails Unusable.in_use
+}
+
+test "a torn last line is dropped, and the next line follows the one before" {
+  ask(["a", "b"])
+  var contents = copy Fs.files["journal"]
+  at = contents.size - each(1, 2, 50)
+  if each(true, false) { contents.truncate(at) } else { contents[at] = 0 }
+  Fs.files["journal"] = contents
+  ask(["c"])
+  expect reopened().entries.keys() == [about("a"), about("c")]
+}
+
+test "damage before the last line is refused, and left as it is" (position: u8, flip: u8) {
+  ask(["a", "b", "c"])
+  first_line = Fs.files["journal"].find('\n') else panic("there are three lines")
+  Fs.files["journal"][Int(position) % (first_line + 1)] ^= max(flip, 1)
+  before = copy Fs.files["journal"]
+  expect reopened() fails Unusable.damaged(1)
+  expect Fs.files["journal"] == before
+}
+
+test "a line that's missing or repeated is refused" {
+  ask(["a", "b"])
+  lines = Fs.files["journal"].utf8_lossy().lines().map(line => "{line}\n")
+  Fs.files["journal"] = copy each(lines[1], lines[0] + lines[0]).bytes
+  expect reopened() fails Unusable.damaged(_)
+}
+
+test "any batch reads back" (batch: Batch) {
+  line = line_of(batch)
+  expect read_batches(line) == ([batch], line.size)
+}

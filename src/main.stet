@@ -5,7 +5,7 @@ import cli
 import io
 import ./config { Cents, Config }
 import ./desk { AtOnce, Desk }
-import ./ledger { Ledger }
+import ./journal
 import ./pool { Pool }
 import ./results
 import ./runner
@@ -27,6 +27,8 @@ Options is cli.Cli {
   out as "--out FOLDER"
 }
 
+const journal_name = "leads.journal"
+
 const exit_failed: u8 = 1
 const exit_refused: u8 = 2
 const exit_helper_lost: u8 = 3
@@ -47,7 +49,7 @@ fn read_sheet(file: Path, settings: Config) -> Sheet {
 fn prepare_folder(options: Options) {
   out = options.out.path()
   io.make_folders(out)
-  for name in ["finished.csv", "unfinished.csv"] {
+  for name in ["finished.csv", "unfinished.csv", journal_name] {
     output: Path = "{out}/{name}"
     if io.is_same_file(output, options.leads.path())
         or io.is_same_file(output, options.helpers.path()) {
@@ -60,10 +62,20 @@ fn fill_in(options: Options) -> u8 {
   settings = read_config(options.helpers.path())
   Sheet { columns, leads } = read_sheet(options.leads.path(), settings)
   prepare_folder(options) catch io.Error(e) { fail Refused { reason: "{e}" } }
+  journal_path: Path = "{options.out.path()}/{journal_name}"
+  var (log, book) = journal.open(journal_path, options.budget) catch e {
+    fail Refused {
+      reason: match e {
+        journal.Unusable(cause) => "{journal_path.display()}: {cause}"
+        io.Error(cause) => "{cause}"
+      },
+    }
+  }
+
   var helpers = Pool.start(settings.helpers) catch e { fail Refused { reason: "{e}" } }
 
-  var work = Desk.new(settings, leads, Ledger.new(options.budget), options.at_once)
-  runner.run(edit work, edit helpers)
+  var work = Desk.new(settings, leads, book, options.at_once)
+  runner.run(edit work, edit helpers, edit log)
   helpers.shut_down()
 
   found = results.of(work, columns, helpers.in_service)

@@ -3,7 +3,9 @@
 import io
 import json
 import tasks
-import server/scenarios { CommandResult, read_file, run_command, write_file }
+import server/scenarios {
+  CommandResult, becomes_true, read_file, run_command, set_disk_fault, start_command, write_file,
+}
 
 const helpers_file = """
   \{"wanted": ["size", "region"], "helpers": [
@@ -139,5 +141,53 @@ test "a wrong command line is refused" {
     write_file("out/finished.csv", "email\na@acme\n")
     result = run_command(command(100).replace("leads.csv", "out/finished.csv"))
     expect result.exit_code == 2 and result.stderr.contains("would be overwritten")
+  })
+}
+
+test "a second run asks nothing, and a larger budget only pays for what's left" {
+  with_leads("email\na@acme\nb@globex\n", () => {
+    expect run_command(command(10)).stdout.starts_with("1 finished, 1 unfinished\n7c")
+    expect run_command(command(10)).stdout.starts_with("1 finished, 1 unfinished\n7c")
+    expect run_command(command(14)).stdout.starts_with("2 finished, 0 unfinished\n14c")
+    expect Vendors.bill() == 14
+
+    result = run_command(command(13))
+    expect result.exit_code == 2 and result.stderr.contains("earlier runs spent 14c")
+  })
+}
+
+test "a value that the team enters later replaces the one that was looked up" {
+  with_leads("domain,size\nacme,\n", () => {
+    _ = run_command(command(10))
+    write_file("leads.csv", "domain,size\nacme,900\n")
+    _ = run_command(command(10))
+    expect rows("finished") == ["acme,900,firmsland,team,team,firms"] and Vendors.bill() == 5
+  })
+}
+
+// Vendors fails the test at any repeated question.
+test "whatever fails, nothing is asked twice or beyond the budget, and no lead is lost" {
+  with_leads("email,size\na@acme,7\nb@unknown,\n", () => {
+    _ = simulate(() => run_command(command(24)))
+    result = run_command(command(24))
+    expect result.exit_code == 0 and Vendors.bill() <= 24
+    all = rows("finished") + rows("unfinished")
+    expect all.size == 2 and all.any(row => row.starts_with("a@acme,7,"))
+  })
+}
+
+test "two runs at once don't both pay" {
+  with_leads("email\na@acme\n", () => {
+    codes = simulate(only: [], () => tasks.map_index(2, _ => run_command(command(100)).exit_code))
+    expect codes.has(0) and codes.all(code => code is 0 | 2) and Vendors.bill() == 7
+  })
+}
+
+test "nothing is asked while the journal can't be written" {
+  with_leads("email\na@acme\n", () => {
+    process = start_command(command(100))
+    expect becomes_true(1s, () => Vendors.bill() == 2)
+    set_disk_fault(:full)
+    expect process.wait_for_exit(1m) == 1 and Vendors.bill() == 2
   })
 }

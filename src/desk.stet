@@ -113,3 +113,10 @@ fn Desk.advance(
 pub fn Desk.settle(edit self, question: Question, outcome: Outcome) {
   if not @book.settle(question, outcome) { panic("a question that was sent has one outcome") }
 }
+
+// Ends the work early. Every lead gets the answers that are in, even if this pass hadn't come to
+// it.
+pub fn Desk.stop(edit self) {
+  @book.abandon_awaited()
+  for edit lead in @leads { plans.catch_up(edit lead, @planner.config, @book) }
+}

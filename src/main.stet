@@ -3,11 +3,13 @@
 // Fills in the missing fields of the leads in a CSV file, by asking paid helpers.
 import cli
 import io
+import sockets
 import ./config { Cents, Config }
 import ./desk { AtOnce, Desk }
-import ./journal
+import ./journal { Journal }
+import ./ledger { Ledger }
 import ./pool { Pool }
-import ./results
+import ./results { Results }
 import ./runner
 import ./sheets { Sheet }
 
@@ -27,6 +29,8 @@ Options is cli.Cli {
   out as "--out FOLDER"
 }
 
+const finished_name = "finished.csv"
+const unfinished_name = "unfinished.csv"
 const journal_name = "leads.journal"
 
 const exit_failed: u8 = 1
@@ -49,7 +53,7 @@ fn read_sheet(file: Path, settings: Config) -> Sheet {
 fn prepare_folder(options: Options) {
   out = options.out.path()
   io.make_folders(out)
-  for name in ["finished.csv", "unfinished.csv", journal_name] {
+  for name in [finished_name, unfinished_name, journal_name] {
     output: Path = "{out}/{name}"
     if io.is_same_file(output, options.leads.path())
         or io.is_same_file(output, options.helpers.path()) {
@@ -58,34 +62,42 @@ fn prepare_folder(options: Options) {
   }
 }
 
+fn open_journal(out: Path, budget: Cents) -> (Journal, Ledger) {
+  path: Path = "{out}/{journal_name}"
+  journal.open(path, budget) catch e {
+    match e {
+      journal.Unusable(cause) => fail Refused { reason: "{path.display()}: {cause}" }
+      io.Error(cause) => fail Refused { reason: "{cause}" }
+    }
+  }
+}
+
+fn publish(out: Path, found: Results, book: Ledger) {
+  io.save("{out}/{finished_name}", found.finished)
+  io.save("{out}/{unfinished_name}", found.unfinished)
+  questions = book.entries.size.with_noun("question", "questions")
+  Console.print("{found.finished_count} finished, {found.unfinished_count} unfinished")
+  Console.print("{book.spent}c of {book.budget}c spent on {questions}")
+}
+
 fn fill_in(options: Options) -> u8 {
   settings = read_config(options.helpers.path())
   Sheet { columns, leads } = read_sheet(options.leads.path(), settings)
   prepare_folder(options) catch io.Error(e) { fail Refused { reason: "{e}" } }
-  journal_path: Path = "{options.out.path()}/{journal_name}"
-  var (log, book) = journal.open(journal_path, options.budget) catch e {
-    fail Refused {
-      reason: match e {
-        journal.Unusable(cause) => "{journal_path.display()}: {cause}"
-        io.Error(cause) => "{cause}"
-      },
-    }
-  }
-
+  out = options.out.path()
+  var (log, book) = open_journal(out, options.budget)
   var helpers = Pool.start(settings.helpers) catch e { fail Refused { reason: "{e}" } }
-
   var work = Desk.new(settings, leads, book, options.at_once)
-  runner.run(edit work, edit helpers, edit log)
-  helpers.shut_down()
 
-  found = results.of(work, columns, helpers.in_service)
-  io.save("{options.out.path()}/finished.csv", found.finished)
-  io.save("{options.out.path()}/unfinished.csv", found.unfinished)
-  Console.print("{found.finished_count} finished, {found.unfinished_count} unfinished")
-  Console.print(
-    "{work.book.spent}c of {work.book.budget}c spent on {work.book.entries.size.with_noun("question", "questions")}"
-  )
+  stopped_by = sockets.receive_signals([:int, :term, :hup], signals => {
+    received = runner.run(edit work, edit helpers, edit log, signals)
+    helpers.shut_down()
+    publish(out, results.of(work, columns, helpers.in_service), work.book)
+    received
+  })
 
+  // Shells expect a program to end by the signal that it received.
+  if stopped_by is some(signal) { Signals.exit_with_signal(signal) }
   if helpers.in_service.has(false) { exit_helper_lost } else { 0 }
 }
 

@@ -3,6 +3,7 @@
 import io
 import json
 import tasks
+import unix { SignalKind }
 import server/scenarios {
   CommandResult, becomes_true, read_file, run_command, set_disk_fault, start_command, write_file,
 }
@@ -189,5 +190,42 @@ test "nothing is asked while the journal can't be written" {
     expect becomes_true(1s, () => Vendors.bill() == 2)
     set_disk_fault(:full)
     expect process.wait_for_exit(1m) == 1 and Vendors.bill() == 2
+  })
+}
+
+test "after a signal nothing more is asked, and the answer that was paid for is kept" {
+  (signal, exit_code) = each((SignalKind.int, 130), (SignalKind.term, 143), (SignalKind.hup, 129))
+  with_leads("email\na@acme\n", () => {
+    process = start_command(command(100))
+    expect becomes_true(1s, () => Vendors.bill() == 2)
+    process.signal(signal)
+    expect process.wait_for_exit(1m) == exit_code and Vendors.bill() == 2
+    expect rows("unfinished") == ["a@acme,,,acme,team,,,whois,stopped: the run ended first"]
+
+    expect run_command(command(100)).stdout.starts_with("1 finished, 0 unfinished\n7c")
+  })
+}
+
+test "a further Ctrl-C gives up the answers, which stay charged" {
+  with_leads("domain\nslow\n", () => {
+    process = start_command(command(100))
+    expect becomes_true(1s, () => Vendors.bill() == 5)
+    process.signal(:int)
+    expect process.wait_for_exit(5s) is none
+    process.signal(:int)
+    expect process.wait_for_exit(10s) == 130
+    expect rows("unfinished")[0].contains("firms hadn't answered when a run was interrupted")
+    expect run_command(command(100)).stdout.contains("5c of 100c")
+  })
+}
+
+test "a run that's stopped early keeps the leads that an earlier run finished" {
+  with_leads("email\nb@globex\n", () => {
+    _ = run_command(command(100))
+    write_file("leads.csv", "email\na@acme\nb@globex\n")
+    process = start_command("{command(100)} --at-once 1")
+    expect becomes_true(1s, () => Vendors.bill() == 9)
+    process.signal(:term)
+    expect process.wait_for_exit(1m) == 143 and rows("finished").size == 1
   })
 }

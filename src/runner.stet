@@ -1,22 +1,57 @@
 // The event loop. In each round it pays for the questions that can go out, records and sends them,
 // and waits for what comes back.
+import sockets { SignalQueue }
+import tasks
+import unix { SignalKind }
 import ./desk { Desk, Order }
 import ./journal { Journal }
 import ./ledger { Reply }
 import ./pool { Pool }
 
-pub fn run(edit work: Desk, edit helpers: Pool, edit log: Journal) {
-  var replies = List<Reply>()
-  loop {
+// Returns the signal that stopped the work, if one did. After a signal nothing more is asked, but
+// the answers that have been paid for are still awaited, unless a further Ctrl-C comes.
+pub fn run(
+  edit work: Desk,
+  edit helpers: Pool,
+  edit log: Journal,
+  signals: SignalQueue,
+) -> SignalKind? {
+  var replies = List<Reply>(), stopped_by: SignalKind? = none
+  while stopped_by is none {
     in_service = copy helpers.in_service
     orders = work.dispatch(in_service, helper => helpers.reserve(helper))
     record_and_send(edit helpers, edit log, replies, orders)
-    if work.is_done() { return }
+    if work.is_done() { return none }
 
-    if helpers.is_busy() { helpers.wait() }
-    replies = helpers.take_replies()
-    for reply in replies { work.settle(reply.question, reply.outcome) }
+    stopped_by = wait(edit helpers, signals)
+    replies = collect(edit work, edit helpers)
   }
+
+  log.record(replies, [])
+  Log.line("leads: waiting for the answers that are paid for (Ctrl-C gives them up)")
+  while helpers.is_busy() {
+    signal = wait(edit helpers, signals)
+    log.record(collect(edit work, edit helpers), [])
+    if signal is some(:int) { break }
+  }
+
+  work.stop()
+  stopped_by
+}
+
+// Waits for a signal, or for news from a helper if any is due.
+fn wait(edit helpers: Pool, signals: SignalQueue) -> SignalKind? {
+  if not helpers.is_busy() { return signals.next(wait: 0s) }
+  signal = tasks.cancel_when_with(edit helpers, () => signals.next(), (edit busy) => busy.wait())
+
+  // If the helpers always have news at once, the wait for a signal may never get its turn.
+  signal else signals.next(wait: 0s)
+}
+
+fn collect(edit work: Desk, edit helpers: Pool) -> List<Reply> {
+  replies = helpers.take_replies()
+  for reply in replies { work.settle(reply.question, reply.outcome) }
+  replies
 }
 
 // One sync covers the last round's replies and this round's questions.

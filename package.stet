@@ -7,3 +7,4 @@ limits src/main.stet
   // The helpers file names the commands.
   may run anything
   only src/pool may use programs, exec.any_program
+  only src/main, src/journal may use files

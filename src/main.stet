@@ -1,6 +1,7 @@
 // leads LEADS --helpers FILE --budget CENTS --out FOLDER [--at-once N]
 //
 // Fills in the missing fields of the leads in a CSV file, by asking paid helpers.
+import children
 import cli
 import io
 import sockets
@@ -12,6 +13,12 @@ import ./pool { Pool }
 import ./results { Results }
 import ./runner
 import ./sheets { Sheet }
+
+// The claims on these functions cover every way to pay for a question or to send one.
+claim never uses Ledger.new except [journal.open]
+claim never uses Ledger.charge except [desk.Desk.advance, journal.replay]
+claim never uses Pool.ask except [runner.record_and_send]
+claim never uses children.Children.send except [Pool.ask]
 
 // Fills in the missing fields of sales leads, by asking paid helpers.
 data Options {

@@ -1,8 +1,8 @@
 // Finds the cheapest series of helpers that would fill a lead's wanted fields if none missed.
 //
 // That includes the set cover problem, so the worst case is exponential in the number of helpers.
-// The search works back from the missing fields, and drops a branch that can't beat the best so
-// far.
+// The search finds a *cut*, a group of offers of which every route needs one, and tries each in
+// turn. Further cuts give a lower bound on the price, which rules out most branches.
 import ./config { Cents, Helper }
 
 // A helper that can be used, by its position in the config, and what it would cost this lead.
@@ -12,98 +12,142 @@ pub data Offer { helper: Size, cents: Cents }
 // fit in an Int.
 pub data Route { steps: List<Offer>, cents: i128 }
 
-type Search { helpers: [Helper], known: [Text], wanted: [Text], best: Route? = none }
+// The search refers to fields and links by number, and leaves out the fields that are known.
+type FieldId = Size
+type LinkId = Size
 
-// The offers that can be taken, in order, and the fields that the lead would then have.
-data Walk { steps: List<Offer>, fields: Set<Text> }
+data Link { offer: Offer, requires: List<FieldId>, supplies: List<FieldId> }
+
+type Search {
+  fields: Map<Text, FieldId> = Map(),
+  links: List<Link> = [],  // In order of price.
+  wanted: List<FieldId> = [],
+  best: Route? = none,
+}
+
+// The links that can be taken, in order, and whether each field would then be known.
+data Walk { steps: List<LinkId>, reached: List<Bool> }
 
 // Returns none if no series of these offers reaches every wanted field.
 pub fn cheapest(helpers: [Helper], offers: [Offer], known: [Text], wanted: [Text]) -> Route? {
-  var search = Search { helpers, known, wanted }
-  search.explore([], offers.sorted_by(offer => offer.cents))
+  var search = Search.new(helpers, offers, known, wanted)
+  search.explore([], search.all_links())
   search.best
 }
 
 // The fields that the lead would have after every offer had been taken.
 pub fn reachable(helpers: [Helper], offers: [Offer], known: [Text]) -> Set<Text> {
-  Search { helpers, known, wanted: [] }.walk(offers).fields
+  search = Search.new(helpers, offers, known, [])
+  reached = search.walk(search.all_links()).reached
+  Set.of(known + search.fields.keys().filter(field => reached[search.fields[field]]))
 }
 
-fn total(offers: [Offer]) -> i128 { offers.sum(offer => i128(offer.cents)) }
-
-fn Search.supplies(self, offer: Offer, field: Str) -> Bool {
-  @helpers[offer.helper].can_supply(field)
-}
-
-// Takes the cheapest offer that's ready each time, so that a miss comes before much is spent.
-fn Search.walk(self, offers: [Offer]) -> Walk {
-  var left = offers.sorted_by(offer => offer.cents)
-  var steps = List<Offer>(), fields = Set.of(@known)
-  while left.find_where(offer => @is_ready(offer, fields)) is some(at) {
-    offer = left.remove(at)
-    for field in @helpers[offer.helper].supplies { fields.add(field) }
-    steps.push(offer)
+fn Search.new(helpers: [Helper], offers: [Offer], known: [Text], wanted: [Text]) -> Search {
+  var search = Search {}
+  search.wanted = search.number(wanted, known)
+  for offer in offers.sorted_by(one => one.cents) {
+    requires = search.number(helpers[offer.helper].requires, known)
+    supplies = search.number(helpers[offer.helper].supplies, known)
+    search.links.push(Link { offer, requires, supplies })
   }
 
-  Walk { steps, fields }
+  search
 }
 
-fn Search.is_ready(self, offer: Offer, fields: Set<Text>) -> Bool {
-  @helpers[offer.helper].requires.all(field => fields.has(field))
-}
-
-// Tries the routes that have all of `chosen` and some of `others`, which are in order of price.
-fn Search.explore(edit self, chosen: [Offer], others: [Offer]) {
-  walk = @walk(chosen)
-  if @wanted.all(field => walk.fields.has(field)) {
-    cents = total(walk.steps)
-    if @is_improvement(cents) { @best = Route { steps: walk.steps, cents } }
-    return
+fn Search.number(edit self, names: [Text], known: [Text]) -> List<FieldId> {
+  var ids = List<FieldId>()
+  for name in names {
+    next = @fields.size
+    if not known.has(name) { ids.push(@fields.get_or_insert(name, next)) }
   }
 
-  in_reach = @walk(chosen + others).fields
-  needed = @needed(chosen, walk.fields)
-  if not needed.all(field => in_reach.has(field)) { return }
-
-  var usable = others.filter(offer => @is_ready(offer, in_reach))
-  unsupplied = needed.filter(field => not chosen.any(offer => @supplies(offer, field)))
-  if not @is_improvement(total(chosen) + @least_cost(unsupplied, usable)) { return }
-
-  // If every needed field has a chosen supplier, those wait on each other in a circle, and another
-  // supplier of any of the fields may break it.
-  targets = if unsupplied.is_empty() { needed[..] } else { unsupplied[..1] }
-  while usable.find_where(offer => targets.any(field => @supplies(offer, field))) is some(at) {
-    offer = usable.remove(at)  // The later branches are the routes without it.
-    @explore(chosen + [offer], usable)
-  }
+  ids
 }
+
+fn Search.all_links(self) -> List<LinkId> { List.filled_by(@links.size, id => id) }
+
+fn Search.price(self, ids: [LinkId]) -> i128 { ids.sum(id => i128(@links[id].offer.cents)) }
 
 fn Search.is_improvement(self, cents: i128) -> Bool {
   if @best is some(best) { cents < best.cents } else { true }
 }
 
-// The fields that are wanted, or required by a chosen offer, and haven't been reached.
-fn Search.needed(self, chosen: [Offer], reached: Set<Text>) -> List<Text> {
-  var fields = Set.of(@wanted)
-  for offer in chosen {
-    for field in @helpers[offer.helper].requires { fields.add(field) }
+// Takes the first of these links that's ready each time.
+fn Search.walk(self, ids: [LinkId]) -> Walk {
+  var left = copy ids, steps = List<LinkId>(), reached = List.filled(@fields.size, false)
+  while left.find_where(id => @links[id].requires.all(field => reached[field])) is some(at) {
+    id = left.remove(at)
+    for field in @links[id].supplies { reached[field] = true }
+    steps.push(id)
   }
 
-  fields.difference(reached).keys()
+  Walk { steps, reached }
 }
 
-// A lower bound on the price of these fields. Each is charged its cheapest supplier's price, and
-// that much is taken off all its suppliers, so that one who has several fields isn't counted twice.
-fn Search.least_cost(self, fields: [Text], offers: [Offer]) -> i128 {
-  var left = copy offers, bound = i128(0)
-  for field in fields {
-    supplier = left.filter(offer => @supplies(offer, field)).min_by(offer => offer.cents)
-    share = supplier?.cents else panic("each field is reachable, so it has a supplier")
-    bound += share
-    for edit offer in left {
-      if @supplies(offer, field) { offer.cents -= share }
-    }
+// Returns some of `others`, of which a route needs at least one besides any of `given`. Returns
+// none if `given` is enough.
+fn Search.cut(self, given: [LinkId], others: [LinkId]) -> List<LinkId>? {
+  reached = @walk(given).reached
+
+  // A set of missing fields that no given link leads into, since each that supplies one of them
+  // also requires one. A route has to get its first field in the set from some other link.
+  var sealed = List.filled(@fields.size, false)
+  sealed[try @wanted.first_where(field => not reached[field])] = true
+  while given.first_where(id => @leads_into(id, sealed)) is some(id) {
+    blocker = @links[id].requires.first_where(field => not reached[field])
+      else panic("a link that was ready would have supplied its fields")
+    sealed[blocker] = true
   }
 
-  bound
+  others.filter(id => @leads_into(id, sealed))
+}
+
+fn Search.leads_into(self, id: LinkId, fields: [Bool]) -> Bool {
+  link = @links[id]
+  link.supplies.any(field => fields[field]) and not link.requires.any(field => fields[field])
+}
+
+// No route with the chosen links costs less than `cents`, plus the `surplus` of each other link
+// that it has.
+data Bound { cents: i128, surplus: List<Cents> }
+
+// Counts the lowest price in one cut after another. That much is taken off every link in the cut,
+// so that none is counted twice. Returns none if there's no route.
+fn Search.bound(self, chosen: [LinkId], others: [LinkId]) -> Bound? {
+  var cents = @price(chosen), surplus = @links.map(link => link.offer.cents)
+  var paid_off = copy chosen, unpaid = copy others
+  while @cut(paid_off, unpaid) is some(cut) {
+    cheapest_link = try cut.min_by(id => surplus[id])
+    share = surplus[cheapest_link]
+    cents += share
+    for id in cut { surplus[id] -= share }
+    paid_off.push(cheapest_link)
+    unpaid.retain(id => id != cheapest_link)
+  }
+
+  Bound { cents, surplus }
+}
+
+// Tries the routes that have all of `chosen` and some of `others`.
+fn Search.explore(edit self, chosen: [LinkId], others: [LinkId]) {
+  cut = @cut(chosen, others) else return @consider(chosen)
+  bound = @bound(chosen, others) else return
+
+  var left = copy others
+  for id in cut.sorted_by(one => bound.surplus[one]) {
+    left.retain(other => @is_improvement(bound.cents + bound.surplus[other]))
+
+    // The later branches are the routes without this link.
+    _ = left.remove(left.find(id) else return)
+    @explore(chosen + [id], left)
+  }
+}
+
+// The cheapest step that's ready goes first, so that a miss comes before much is spent.
+fn Search.consider(edit self, chosen: [LinkId]) {
+  steps = @walk(chosen.sorted()).steps
+  cents = @price(steps)
+  if @is_improvement(cents) {
+    @best = Route { steps: steps.map(id => @links[id].offer), cents }
+  }
 }

@@ -107,3 +107,14 @@ test "the route can be followed, and no set of helpers is cheaper" (seed: u32) {
 
   expect price == found.cents and texts(wanted).all(field => fields.has(field))
 }
+
+test "a hundred helpers that feed each other are planned without trying every chain" {
+  var rng = random.new(each(1, 2, 3)), helpers = List<Helper>()
+  for at in 0..100 {
+    requires = "f{rng.below(20)} f{rng.below(20)}"
+    supplies = "f{rng.below(20)} f{rng.below(20)}"
+    helpers.push(helper("h{at}", requires, supplies, 1 + rng.below(30)))
+  }
+
+  expect route(helpers, "f3 f4 f5 f6 f7", "f0 f1 f2") != "none"
+}

@@ -28,6 +28,14 @@ pub type Desk {
       every field, value in lead.values { @leads[at].values.get(field) == value }
     }
   }
+  // The prices and the budget are fixed, and no question is forgotten or refunded.
+  claim every method {
+    identical(@planner.config, (old self).planner.config)
+      and @book.budget == (old self).book.budget
+      and every question, entry in (old self).book.entries {
+        @book.entries.get(question) is some(kept) and kept.cents == entry.cents
+      }
+  }
 
 // What became of a lead in one round. One that stays open holds on to the rest of its route's
 // price.
@@ -94,6 +102,7 @@ fn Desk.advance(
     @leads[at].is_subject_of(order.ticket.question, helper)
       and not (old self).book.entries.has(order.ticket.question)
       and @book.entries.has(order.ticket.question)
+      and order.ticket.cents == helper.cents
       and @book.spent == (old self).book.spent + helper.cents
   }
 

@@ -20,3 +20,37 @@ The spec leaves these open. Each has the answer that the program gives today.
 4. A lookup never overwrites a value that we entered.
 5. Every lead comes out exactly once: finished, with the true source of each field, or with a reason.
 6. A lead never gets an answer that was meant for another question.
+
+## Other rules
+Money and routes
+- A route is the cheapest if every helper on it answers. How often a helper misses isn't considered.
+- Of a route's steps that are ready, the cheapest goes first. A lead has one question out at a time.
+- Earlier leads in the file get the money first: a lead only spends what the open ones before it
+  won't need. A lead whose route costs more than is left is passed over for cheaper ones.
+- An answer that's been paid for is used for every unfinished lead that it fits, at no cost.
+- A budget below what the folder has already spent is refused.
+- Renaming a helper, or changing which fields it requires, makes its questions new ones. A renamed or
+  removed helper's old answers aren't used, but still count as spent.
+
+Values
+- A heading is matched to a field whatever its case and the space around it. Two headings for one
+  field, a heading that the results need, or a row of the wrong length stops the run before it begins.
+- Where helpers disagree, the answer that came first stands.
+- An answer's strings and numbers are values, without the space around them. Blanks, other JSON
+  values and fields that aren't in `supplies` are ignored.
+- In the results, a looked-up value that a spreadsheet would run as a formula gets a `'` in front.
+  The team's values never do, though a cell with only spaces comes out empty.
+
+Helpers
+- A helper that can't be started stops the run before anything is spent.
+- A copy that times out or prints too long a line is stopped, with all that it started. One that has
+  ended is started again when it's next needed.
+- A line without the current question's id is ignored. One with the id and no `fields` object counts
+  as no answer. A helper's standard error is passed through.
+- After five questions in a row with no answer, or a failed restart, a helper is out of service for
+  the rest of the run. Leads are routed around it, even if that costs more. A miss is an answer.
+
+The journal
+- Only one run uses a folder at a time, and a second is refused.
+- A damaged last line can't be told from a write that a crash cut short, so it's dropped with a
+  warning. Damage before that is refused.

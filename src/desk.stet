@@ -28,13 +28,9 @@ pub type Desk {
       every field, value in lead.values { @leads[at].values.get(field) == value }
     }
   }
-  // The prices and the budget are fixed, and no question is forgotten or refunded.
+  // The prices are fixed, and the ledger is only added to.
   claim every method {
-    identical(@planner.config, (old self).planner.config)
-      and @book.budget == (old self).book.budget
-      and every question, entry in (old self).book.entries {
-        @book.entries.get(question) is some(kept) and kept.cents == entry.cents
-      }
+    identical(@planner.config, (old self).planner.config) and @book.follows((old self).book)
   }
 
 // What became of a lead in one round. One that stays open holds on to the rest of its route's

@@ -10,6 +10,10 @@ pub type Outcome =
   | bad_answer
   | interrupted
 
+pub spec fn Outcome.gives(self, field: Str, text: Str) -> Bool {
+  self is :answered(fields) and fields.get(field) == text
+}
+
 pub data Reply { question: Question, outcome: Outcome }
 
 pub Reply is Json
@@ -32,12 +36,30 @@ pub type Ledger {
   // All the questions together, answered or not, never cost more than the budget.
   claim @spent == @entries.values().sum(entry => entry.cents)
   claim @spent <= @budget
-  // The budget is fixed, and no question is forgotten or refunded.
-  claim every method {
-    @budget == (old self).budget and every question, entry in (old self).entries {
-      @entries.get(question) is some(kept) and kept.cents == entry.cents
-    }
+  claim @settled_count == @entries.values().count(entry => entry.settled is not none)
+  claim every method { @follows(old self) }
+
+// The budget is the same, no question is forgotten or refunded, and no outcome has changed.
+pub spec fn Ledger.follows(self, earlier: Ledger) -> Bool {
+  @budget == earlier.budget and every question, entry in earlier.entries {
+    @entries.get(question) is some(kept)
+      and kept.cents == entry.cents
+      and (entry.settled is none or identical(kept.settled, entry.settled))
   }
+}
+
+// The question has been answered, and the answer gave this text for the field.
+pub spec fn Ledger.has_answer(self, question: Question, field: Str, text: Str) -> Bool {
+  @entries.get(question) is some(entry)
+    and entry.settled is some(settled)
+    and settled.outcome.gives(field, text)
+}
+
+pub spec fn Ledger.differs_only_in(self, question: Question, earlier: Ledger) -> Bool {
+  every other: Question {
+    other == question or identical(@entries.get(other), earlier.entries.get(other))
+  }
+}
 
 pub fn Ledger.new(budget: Cents) -> Ledger {
   claim result.budget == budget and result.entries.is_empty()
@@ -47,7 +69,11 @@ pub fn Ledger.new(budget: Cents) -> Ledger {
 
 pub fn Ledger.cents_left(self) -> Cents { @budget - @spent }
 
-pub fn Ledger.is_awaiting_any(self) -> Bool { @settled_count < @entries.size }
+pub fn Ledger.is_awaiting_any(self) -> Bool {
+  claim result == @entries.values().any(entry => entry.settled is none)
+
+  @settled_count < @entries.size
+}
 
 // Pays for a question. Returns none if it has been asked before, or the budget doesn't cover it.
 pub fn Ledger.charge(edit self, question: Question, cents: Cents) -> Ticket? {
@@ -55,11 +81,15 @@ pub fn Ledger.charge(edit self, question: Question, cents: Cents) -> Ticket? {
   claim if result is some(ticket) {
     ticket.question == question
       and ticket.cents == cents
-      and @entries.has(question)
+      and @entries.get(question) is some(entry)
+      and entry.cents == cents
+      and entry.settled is none
       and @spent == old @spent + cents
   } else {
     identical(self, old self)
   }
+
+  claim @differs_only_in(question, old self)
 
   if @entries.has(question) or cents > @cents_left() { return none }
   @entries[question] = Entry { cents }
@@ -72,6 +102,15 @@ pub fn Ledger.settle(edit self, question: Question, take outcome: Outcome) -> Bo
   claim result == ((old @entries).get(question) is some(entry) and entry.settled is none)
   claim result or identical(self, old self)
 
+  // The outcome is entered under this question, and under no other.
+  claim if result {
+    @entries.get(question) is some(entry)
+      and entry.settled is some(settled)
+      and identical(settled.outcome, old outcome)
+  }
+
+  claim @differs_only_in(question, old self) and @spent == old @spent
+
   entry = @entries.get(question) else return false
   if entry.settled is not none { return false }
   settled = Settled { order: @settled_count, outcome }
@@ -82,5 +121,16 @@ pub fn Ledger.settle(edit self, question: Question, take outcome: Outcome) -> Bo
 
 // Stops waiting for the answers that haven't come. Their questions stay charged.
 pub fn Ledger.abandon_awaited(edit self) {
+  // It makes up no answer.
+  claim every question: Question {
+    every field: Text {
+      every text: Text {
+        @has_answer(question, field, text) == (old self).has_answer(question, field, text)
+      }
+    }
+  }
+
+  claim @spent == old @spent
+
   for question in @entries.keys() { _ = @settle(question, :interrupted) }
 }

@@ -16,17 +16,22 @@ pub data Order { helper: Size, ticket: Ticket }
 pub type Desk {
   pub readonly planner: Planner,
   pub readonly leads: List<Lead>,
+  pub readonly entered: ProofOnly<List<Lead>>,  // The leads as they were handed to the desk.
   pub readonly book: Ledger,
   at_once: AtOnce,
   open: List<Size> = [],  // The leads that are being worked on, in order.
   next: Size = 0,         // The first lead that this pass hasn't come to.
   asked_before_pass: Size,
 }
+  // Each lead has all that was entered for it, and otherwise only answers to its own questions.
+  claim @leads.size == @entered.size and every at, lead in @leads {
+    lead.keeps(@entered[at]) and plans.has_true_sources(lead, @entered[at], @planner.config, @book)
+  }
   // No lead is added or lost, and every value stays as it was.
   claim every method {
-    @leads.size == (old self).leads.size and every at, lead in (old self).leads {
-      every field, value in lead.values { @leads[at].values.get(field) == value }
-    }
+    identical(@entered, (old self).entered)
+      and @leads.size == (old self).leads.size
+      and every at, lead in (old self).leads { @leads[at].keeps(lead) }
   }
   // The prices are fixed, and the ledger is only added to.
   claim every method {
@@ -43,8 +48,18 @@ pub fn Desk.new(
   take book: Ledger,
   at_once: AtOnce,
 ) -> Desk {
+  claim identical(result.entered, leads) and identical(result.book, book)
+  claim identical(result.planner.config, config)
+
   asked_before_pass = book.entries.size
-  Desk { planner: Planner.new(config), leads, book, at_once, asked_before_pass }
+  Desk {
+    planner: Planner.new(config),
+    entered: proof_only(leads),
+    leads,
+    book,
+    at_once,
+    asked_before_pass,
+  }
 }
 
 pub fn Desk.is_done(self) -> Bool { @is_pass_over() and @book.entries.size == @asked_before_pass }
@@ -102,7 +117,7 @@ fn Desk.advance(
       and @book.spent == (old self).book.spent + helper.cents
   }
 
-  plans.catch_up(edit @leads[at], @planner.config, @book)
+  @catch_up(at)
   match @planner.plan(@leads[at], @book, in_service) {
     :finished | :over_budget(_) | :no_route => :closed
     :wait(cents) => :open(cents, none)
@@ -116,6 +131,11 @@ fn Desk.advance(
 }
 
 pub fn Desk.settle(edit self, question: Question, outcome: Outcome) {
+  // The outcome is entered under this question, and under no other.
+  claim @book.differs_only_in(question, (old self).book)
+  claim @book.entries.get(question)?.settled is some(settled)
+    and identical(settled.outcome, outcome)
+
   if not @book.settle(question, outcome) { panic("a question that was sent has one outcome") }
 }
 
@@ -123,5 +143,12 @@ pub fn Desk.settle(edit self, question: Question, outcome: Outcome) {
 // it.
 pub fn Desk.stop(edit self) {
   @book.abandon_awaited()
-  for edit lead in @leads { plans.catch_up(edit lead, @planner.config, @book) }
+  for at in 0..@leads.size { @catch_up(at) }
+}
+
+fn Desk.catch_up(edit self, at: Size) {
+  claim identical(@book, (old self).book)
+
+  plans.catch_up(edit @leads[at], @planner.config, @book)
+  proof plans.sources_add_up(@entered[at], (old @leads)[at], @leads[at], @planner.config, @book)
 }

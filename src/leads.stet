@@ -17,9 +17,11 @@ pub Question is Json
 
 pub type Lead { pub readonly values: Map<Text, Value> = Map() }
   // A field that has a value keeps it, along with its source.
-  claim every method {
-    every field, value in (old self).values { @values.get(field) == value }
-  }
+  claim every method { @keeps(old self) }
+
+pub spec fn Lead.keeps(self, earlier: Lead) -> Bool {
+  every field, value in earlier.values { @values.get(field) == value }
+}
 
 pub fn Lead.new() -> Lead { Lead {} }
 
@@ -44,7 +46,14 @@ pub fn Lead.learn(edit self, helper: Helper, answer: Map<Text, Text>) {
   // Each new value is one that this helper gave for that field, and names it as the source.
   claim every field, value in @values {
     (old @values).has(field)
-      or (answer.get(field) == value.text and value.source == :helper(helper.name))
+      or (helper.can_supply(field)
+        and answer.get(field) == value.text
+        and value.source == :helper(helper.name))
+  }
+
+  // No value that it could use is left out.
+  claim every field in helper.supplies {
+    if answer.get(field) is some(text) and not unicode.trim(text).is_empty() { @values.has(field) }
   }
 
   for field in helper.supplies {

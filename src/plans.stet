@@ -1,8 +1,10 @@
 // Decides what to do next for one lead, given all that has been asked and answered so far.
 import ./config { Config, Helper }
-import ./leads { Lead, Question }
+import ./leads { Lead, Question, Value }
 import ./ledger { Ledger }
 import ./routes { Offer, Route }
+
+part proofs/plans
 
 // `cents` is what the rest of the lead's route would cost.
 pub type Plan =
@@ -30,6 +32,24 @@ fn has_use_for(lead: Lead, helper: Helper) -> Bool {
   helper.supplies.any(field => not lead.has(field))
 }
 
+// Each value is as it was in `earlier`, or else names the helper that gave it. That helper gave it
+// for that field, in the ledger's answer to a question about this lead's own values.
+pub spec fn has_true_sources(lead: Lead, earlier: Lead, config: Config, book: Ledger) -> Bool {
+  opaque
+  every field, value in lead.values {
+    earlier.values.get(field) == value or was_looked_up(lead, field, value, config, book)
+  }
+}
+
+spec fn was_looked_up(lead: Lead, field: Text, value: Value, config: Config, book: Ledger) -> Bool {
+  opaque
+  any helper in config.helpers {
+    value.source == :helper(helper.name) and any question: Question {
+      lead.is_subject_of(question, helper) and book.has_answer(question, field, value.text)
+    }
+  }
+}
+
 // Gives the lead the answers that have been paid for already, for it or for another lead.
 //
 // The oldest answer always goes first. So a later run that reads the same ledger arrives at the
@@ -37,15 +57,27 @@ fn has_use_for(lead: Lead, helper: Helper) -> Bool {
 // ones.
 pub fn catch_up(edit lead: Lead, config: Config, book: Ledger) {
   // A lookup never overwrites a value.
-  claim every field, value in (old lead).values { lead.values.get(field) == value }
+  claim lead.keeps(old lead)
+  claim has_true_sources(lead, old lead, config, book)
 
-  while not is_finished(lead, config) and learn_oldest_answer(edit lead, config, book) {}
+  while not is_finished(lead, config) {
+    invariant lead.keeps(old lead) and has_true_sources(lead, old lead, config, book)
+
+    spec earlier = lead
+    has_learned = learn_oldest_answer(edit lead, config, book)
+    proof sources_add_up(old lead, earlier, lead, config, book)
+    if not has_learned { return }
+  }
 }
 
 // Returns false if no answer has anything new for the lead.
 fn learn_oldest_answer(edit lead: Lead, config: Config, book: Ledger) -> Bool {
+  claim lead.keeps(old lead) and has_true_sources(lead, old lead, config, book)
+
   var answers = List<(Size, Size, Map<Text, Text>)>()
   for at, helper in config.helpers {
+    invariant every answer in answers { is_answer_for(lead, answer.1, answer.2, config, book) }
+
     if not has_use_for(lead, helper) { continue }
     entry = book.entries.get(lead.question_for(helper) else continue) else continue
     if entry.settled is some(settled) and settled.outcome is :answered(fields) {
@@ -56,7 +88,12 @@ fn learn_oldest_answer(edit lead: Lead, config: Config, book: Ledger) -> Bool {
   answers.sort_by(answer => answer.0)
   known = lead.values.size
   for (_, at, fields) in answers {
+    invariant lead.keeps(old lead) and has_true_sources(lead, old lead, config, book)
+
+    spec earlier = lead
     lead.learn(config.helpers[at], fields)
+    proof learning_is_true(old lead, earlier, lead, at, fields, config, book)
+    proof sources_add_up(old lead, earlier, lead, config, book)
     if lead.values.size > known { return true }
   }
 

@@ -45,3 +45,12 @@ test "where helpers disagree, the answer that came first wins" {
   catch_up(edit lead, three_helpers(), book)
   expect lead.values["domain"].text == "first"
 }
+
+test "a lead takes no answer that's about another value, or to another helper's question" {
+  var book = Ledger.new(0), lead = lead_with("email=x")
+  enter(edit book, "whois", "email=X", answer("domain=other"))
+  enter(edit book, "firms", "domain=x", answer("size=1 region=EU"))
+  enter(edit book, "gone", "email=x", answer("size=2 region=US"))
+  catch_up(edit lead, three_helpers(), book)
+  expect lead == lead_with("email=x")
+}

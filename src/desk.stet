@@ -75,11 +75,31 @@ fn Desk.is_pass_over(self) -> Bool {
 // A lead may only spend what the open leads before it won't need. Otherwise a tight budget would go
 // on the first steps of many leads, and finish none.
 pub fn Desk.dispatch(edit self, in_service: [Bool], reserve: fn(Size) -> Bool) -> List<Order> {
+  // Each order is about one of the leads, is new, and has been charged. Nothing else has.
+  claim every order in result {
+    @stands_behind(order) and not (old self).book.entries.has(order.ticket.question)
+  }
+
+  claim every j in 0..result.size {
+    every i in 0..j { result[i].ticket.question != result[j].ticket.question }
+  }
+
+  claim @book.spent == (old self).book.spent + result.sum(order => order.ticket.cents)
+
   if @is_pass_over() { (@next, @asked_before_pass) = (0, @book.entries.size) }
 
   var orders = List<Order>(), open = List<Size>(), held = i128(0)
   var carried = @open.reversed()
   while open.size < @at_once {
+    invariant @book.follows((old self).book)
+    invariant every order in orders {
+      @stands_behind(order) and not (old self).book.entries.has(order.ticket.question)
+    }
+
+    invariant every j in 0..orders.size {
+      every i in 0..j { orders[i].ticket.question != orders[j].ticket.question }
+    }
+
     at = carried.pop() else @admit() else break
     if take @advance(at, held, in_service, reserve) is :open(cents, order) {
       open.push(at)
@@ -90,6 +110,15 @@ pub fn Desk.dispatch(edit self, in_service: [Bool], reserve: fn(Size) -> Bool) -
 
   @open = open
   orders
+}
+
+// The order is for a helper that the config has, about a lead that has all that the helper
+// requires, and is in the ledger at the helper's price.
+pub spec fn Desk.stands_behind(self, order: Order) -> Bool {
+  @planner.config.helpers.get(order.helper) is some(helper)
+    and (any lead in @leads { lead.is_subject_of(order.ticket.question, helper) })
+    and order.ticket.cents == helper.cents
+    and @book.entries.get(order.ticket.question)?.cents == helper.cents
 }
 
 fn Desk.admit(edit self) -> Size? {
@@ -112,9 +141,10 @@ fn Desk.advance(
     spec helper = @planner.config.helpers[order.helper]
     @leads[at].is_subject_of(order.ticket.question, helper)
       and not (old self).book.entries.has(order.ticket.question)
-      and @book.entries.has(order.ticket.question)
-      and order.ticket.cents == helper.cents
+      and @stands_behind(order)
       and @book.spent == (old self).book.spent + helper.cents
+  } else {
+    identical(@book, (old self).book)
   }
 
   @catch_up(at)

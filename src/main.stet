@@ -19,6 +19,7 @@ claim never uses Ledger.new except [journal.open]
 claim never uses Ledger.charge except [desk.Desk.advance, journal.replay]
 claim never uses Pool.ask except [runner.record_and_send]
 claim never uses children.Children.send except [Pool.ask]
+claim never uses children.Children.add except [Pool.start_worker]
 
 // Fills in the missing fields of sales leads, by asking paid helpers.
 data Options {

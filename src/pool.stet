@@ -34,7 +34,7 @@ type Worker {
 }
 
 pub type Pool {
-  helpers: List<Helper>,
+  pub readonly helpers: List<Helper>,
   pub readonly in_service: List<Bool>,
   failures_in_a_row: List<Size>,
   workers: List<Worker> = [],
@@ -42,9 +42,17 @@ pub type Pool {
   last_id: Int = 0,
   replies: List<Reply> = [],
 }
+  // A worker always belongs to the same helper.
+  claim every method {
+    identical(@helpers, (old self).helpers)
+      and @workers.size == (old self).workers.size
+      and every at, worker in @workers { worker.helper == (old self).workers[at].helper }
+  }
 
 // Starts every worker, so that a mistake in a command shows before anything is spent.
 pub fn Pool.start(helpers: [Helper]) -> Pool {
+  claim if succeeds { identical(result.helpers, helpers) }
+
   var pool = Pool {
     helpers: copy helpers,
     in_service: List.filled(helpers.size, true),
@@ -67,6 +75,14 @@ pub fn Pool.start(helpers: [Helper]) -> Pool {
 }
 
 fn Pool.start_worker(edit self, at: Size) {
+  // The process that's known by the worker's position runs the command of the worker's helper.
+  claim before exec.start(command, _) {
+    spec words = (old self).helpers[(old self).workers[at].helper].command
+    identical(command, exec.any_program(words[0], words[1..]))
+  }
+
+  claim before Children<Size>.add(_, key, _, _, _) { key == at and exec.start.calls.size == 1 }
+
   which = @workers[at].helper
   helper = @helpers[which]
   options = exec.Start {
@@ -115,6 +131,16 @@ fn Pool.find_worker(self, helper: Size, state: State) -> Size? {
 }
 
 pub fn Pool.ask(edit self, take order: Order) {
+  proved require @helpers.get(order.helper)?.name == order.ticket.question.helper
+
+  // The question is sent once, to a worker of the helper that it names.
+  claim Children<Size>.send.calls.size == 1
+  claim every Children<Size>.send(_, at, line) returned _ {
+    @workers.get(at) is some(worker)
+      and @helpers.get(worker.helper)?.name == order.ticket.question.helper
+      and protocol.asks(line, @last_id, order.ticket.question)
+  }
+
   at = @find_worker(order.helper, :reserved) else panic("each order has a reserved worker")
   question = order.ticket.question
   @last_id += 1

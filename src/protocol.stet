@@ -2,16 +2,30 @@
 //
 //     {"id":7,"fields":{"domain":"acme.example"}}
 //     {"id":7,"fields":{"size":250,"region":"EU"}}
-import json
+import json { Json }
 import unicode
 import ./config { Helper }
 import ./leads { Question }
 import ./ledger { Outcome }
 
+data Request { id: Int, fields: Map<Text, Text> }
+
+Request is Json
+
 pub fn question_line(id: Int, question: Question) -> Text {
-  var fields = json.object()
-  for (field, text) in question.fields { fields = fields.put(field, text) }
-  "{json.object().put("id", id).object("fields", fields).finish()}\n"
+  claim asks(result, id, question)
+
+  "{json.encode(Request { id, fields: Map.of_pairs(question.fields) })}\n"
+}
+
+// It's one line of JSON, with this id and each of the question's fields and values, and no others.
+pub spec fn asks(line: [u8], id: Int, question: Question) -> Bool {
+  line.last() == '\n' and any request: Request {
+    json.spells(line[..line.size - 1], request)
+      and request.id == id
+      and (every pair in question.fields { request.fields.has(pair.0) })
+      and every field, text in request.fields { question.fields.has((field, text)) }
+  }
 }
 
 // Returns none if the line isn't a reply to the question with this id.

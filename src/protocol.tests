@@ -9,6 +9,10 @@ test "a question is one line of JSON" {
     == `{"id":7,"fields":{"a":"1","b":"2"}}` + "\n"
 }
 
+test "a helper that requires nothing is sent no fields" {
+  expect question_line(7, question("clock", "")) == `{"id":7,"fields":{}}` + "\n"
+}
+
 test "no value can break out of its line" (text: Text) {
   line = question_line(1, Question { helper: "firms", fields: [("name", text)] })
   expect line.count("\n") == 1

@@ -16,8 +16,12 @@ pub fn run(
   edit log: Journal,
   signals: SignalQueue,
 ) -> SignalKind? {
+  proved require identical(helpers.helpers, work.planner.config.helpers)
+
   var replies = List<Reply>(), stopped_by: SignalKind? = none
   while stopped_by is none {
+    invariant identical(helpers.helpers, work.planner.config.helpers)
+
     in_service = copy helpers.in_service
     orders = work.dispatch(in_service, helper => helpers.reserve(helper))
     record_and_send(edit helpers, edit log, replies, orders)
@@ -61,6 +65,10 @@ fn record_and_send(
   replies: [Reply],
   take orders: List<Order>,
 ) {
+  proved require every order in orders {
+    helpers.helpers.get(order.helper)?.name == order.ticket.question.helper
+  }
+
   // No question is sent until it's in the journal.
   claim before Pool.ask(_, order) {
     last Journal.record(_, _, recorded) returned _

@@ -14,9 +14,12 @@ import ./results { Results }
 import ./runner
 import ./sheets { Sheet }
 
-// The claims on these functions cover every way to pay for a question or to send one.
+// The claims on these functions cover every way to pay for a question, to send one or to answer
+// one.
 claim never uses Ledger.new except [journal.open]
 claim never uses Ledger.charge except [desk.Desk.advance, journal.replay]
+claim never uses Ledger.settle except [Desk.settle, Ledger.abandon_awaited, journal.replay]
+claim never uses Desk.settle except [runner.collect]
 claim never uses Pool.ask except [runner.record_and_send]
 claim never uses children.Children.send except [Pool.ask]
 claim never uses children.Children.add except [Pool.start_worker]

@@ -42,12 +42,26 @@ pub type Pool {
   last_id: Int = 0,
   replies: List<Reply> = [],
 }
+  // Only `ask` gives a worker a question or an id.
+  claim every method except [ask] {
+    @last_id == (old self).last_id and every at, worker in @workers {
+      worker.state is not :asking(_) or worker.state == (old self).workers.get(at)?.state
+    }
+  }
+  // Only `conclude` makes a reply.
+  claim every method except [conclude] {
+    every reply in @replies { (old self).replies.has(reply) or was_concluded(reply) }
+  }
   // A worker always belongs to the same helper.
   claim every method {
     identical(@helpers, (old self).helpers)
       and @workers.size == (old self).workers.size
       and every at, worker in @workers { worker.helper == (old self).workers[at].helper }
   }
+
+spec fn was_concluded(reply: Reply) -> Bool {
+  any Pool.conclude(pool, _, _) returned _ { pool.replies.has(reply) }
+}
 
 // Starts every worker, so that a mistake in a command shows before anything is spent.
 pub fn Pool.start(helpers: [Helper]) -> Pool {
@@ -133,12 +147,18 @@ fn Pool.find_worker(self, helper: Size, state: State) -> Size? {
 pub fn Pool.ask(edit self, take order: Order) {
   proved require @helpers.get(order.helper)?.name == order.ticket.question.helper
 
-  // The question is sent once, to a worker of the helper that it names.
+  // The question is sent once, under a new id, to a worker of the helper that it names. That worker
+  // then awaits it, and the others are left as they were.
+  claim @last_id > old @last_id
   claim Children<Size>.send.calls.size == 1
   claim every Children<Size>.send(_, at, line) returned _ {
     @workers.get(at) is some(worker)
       and @helpers.get(worker.helper)?.name == order.ticket.question.helper
       and protocol.asks(line, @last_id, order.ticket.question)
+      and worker.state is :asking(asked)
+      and asked.id == @last_id
+      and asked.question == order.ticket.question
+      and every other, one in @workers { other == at or one.state == (old @workers)[other].state }
   }
 
   at = @find_worker(order.helper, :reserved) else panic("each order has a reserved worker")
@@ -169,6 +189,28 @@ pub fn Pool.wait(edit self) {
 
 // Returns what has come of the questions since the last call. Each question has one reply.
 pub fn Pool.take_replies(edit self) -> List<Reply> {
+  claim every reply in result { (old @replies).has(reply) or was_concluded(reply) }
+
+  // A worker is only given the output of its own process.
+  claim before Pool.read_output(_, at, bytes, _) {
+    last Children<Size>.next returned some(event) and match event {
+      :output(from, printed) => from == at and printed == bytes
+      :exited(from, _) => from == at and bytes.is_empty()
+      :error(_, _) | :writable(_) => false
+    }
+  }
+
+  // An answer comes from the worker's own line, which has the id of the question that it awaits.
+  claim before Pool.conclude(pool, at, outcome) {
+    outcome is not :answered(_)
+      or (pool.workers.get(at) is some(worker)
+        and worker.state is :asking(asked)
+        and last protocol.read_reply(line, id, _) returned some(read)
+        and line == worker.lines.line()
+        and id == asked.id
+        and identical(read, outcome))
+  }
+
   while @processes.next() is some(event) {
     match take event {
       :output(at, bytes) => @read_output(at, bytes, false)
@@ -221,6 +263,14 @@ fn Pool.give_up(edit self, at: Size, outcome: Outcome) {
 }
 
 fn Pool.conclude(edit self, at: Size, outcome: Outcome) {
+  // The outcome goes with the question that this worker awaited, which it then no longer does.
+  claim if (old @workers)[at].state is :asking(asked) {
+    identical(@replies, old @replies + [Reply { question: asked.question, outcome }])
+      and @workers[at].state is :idle
+  } else {
+    identical(@replies, old @replies)
+  }
+
   :asking(asked) = @workers[at].state else return
   @replies.push(Reply { question: asked.question, outcome })
   @workers[at].state = :idle

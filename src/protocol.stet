@@ -30,6 +30,18 @@ pub spec fn asks(line: [u8], id: Int, question: Question) -> Bool {
 
 // Returns none if the line isn't a reply to the question with this id.
 pub fn read_reply(line: [u8], id: Int, helper: Helper) -> Outcome? {
+  claim if result is not none {
+    json.parse(line) returns reply and reply.at("id").as_int() == id
+  }
+
+  // Each value is what the line has for that field.
+  claim if result is some(:answered(found)) {
+    json.parse(line) returns reply and every field, text in found {
+      reply.at("fields").at(field).value() is :text(given) | :number(given)
+        and text == unicode.trim(given)
+    }
+  }
+
   reply = json.parse(line) catch _ { return none }
   if reply.at("id").as_int() != id { return none }
   if reply.at("fields").as_object() is none { return :bad_answer }

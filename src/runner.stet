@@ -53,6 +53,14 @@ fn wait(edit helpers: Pool, signals: SignalQueue) -> SignalKind? {
 }
 
 fn collect(edit work: Desk, edit helpers: Pool) -> List<Reply> {
+  // The desk and the caller get the pool's replies, with each outcome under its own question.
+  claim last Pool.take_replies returned taken and identical(taken, result)
+  claim Desk.settle.calls.size == result.size
+  claim before Desk.settle(_, question, outcome) {
+    last Pool.take_replies returned taken
+      and taken.any(reply => reply.question == question and identical(reply.outcome, outcome))
+  }
+
   replies = helpers.take_replies()
   for reply in replies { work.settle(reply.question, reply.outcome) }
   replies

@@ -9,7 +9,7 @@ import json { Json }
 import ./config { Cents }
 import ./desk { Order }
 import ./leads { Question }
-import ./ledger { Ledger, Reply }
+import ./ledger { Ledger, Outcome, Reply }
 
 data Charge { question: Question, cents: Cents }
 data Batch { settled: List<Reply> = [], asked: List<Charge> = [] }
@@ -87,20 +87,60 @@ fn read_batches(contents: [u8]) -> (List<Batch>, Size) {
 }
 
 fn replay(batches: [Batch], budget: Cents) -> Ledger {
+  // The ledger has every question at its price, and has spent no more than those prices.
+  claim if succeeds {
+    result.budget == budget
+      and (every batch in batches { has_charges(result, batch.asked) })
+      and result.spent == batches.sum(batch => batch.asked.sum(charge => charge.cents))
+  }
+
+  // Each of its answers was recorded for that question.
+  claim if succeeds { has_only_answers_from(result, batches) }
+
   spent = batches.sum(batch => batch.asked.sum(charge => i128(charge.cents)))
   if spent > budget { fail Unusable.over_budget(spent) }
 
   var book = Ledger.new(budget)
   for at, batch in batches {
+    invariant book.budget == budget and has_only_answers_from(book, batches)
+    invariant every done in batches[..at] { has_charges(book, done.asked) }
+    invariant book.spent == batches[..at].sum(done => done.asked.sum(charge => charge.cents))
+
+    spec earlier = book
     for reply in batch.settled {
+      invariant book.follows(earlier) and book.spent == earlier.spent
+      invariant has_only_answers_from(book, batches)
+
       if not book.settle(reply.question, reply.outcome) { fail Unusable.damaged(at + 1) }
     }
 
-    for charge in batch.asked {
+    for count, charge in batch.asked {
+      invariant book.follows(earlier) and has_charges(book, batch.asked[..count])
+      invariant book.spent == earlier.spent + batch.asked[..count].sum(done => done.cents)
+      invariant has_only_answers_from(book, batches)
+
       if book.charge(charge.question, charge.cents) is none { fail Unusable.damaged(at + 1) }
     }
   }
 
   book.abandon_awaited()
   book
+}
+
+spec fn has_charges(book: Ledger, charges: [Charge]) -> Bool {
+  every charge in charges { book.entries.get(charge.question)?.cents == charge.cents }
+}
+
+spec fn has_only_answers_from(book: Ledger, batches: [Batch]) -> Bool {
+  every question, entry in book.entries {
+    if entry.settled is some(settled) and settled.outcome is :answered(_) {
+      any batch in batches { batch.has_reply(question, settled.outcome) }
+    }
+  }
+}
+
+spec fn Batch.has_reply(self, question: Question, outcome: Outcome) -> Bool {
+  any reply in @settled {
+    reply.question == question and identical(reply.outcome, outcome)
+  }
 }

@@ -122,12 +122,8 @@ pub fn Ledger.settle(edit self, question: Question, take outcome: Outcome) -> Bo
 // Stops waiting for the answers that haven't come. Their questions stay charged.
 pub fn Ledger.abandon_awaited(edit self) {
   // It makes up no answer.
-  claim every question: Question {
-    every field: Text {
-      every text: Text {
-        @has_answer(question, field, text) == (old self).has_answer(question, field, text)
-      }
-    }
+  claim every question, entry in @entries {
+    entry.settled?.outcome == :interrupted or identical((old @entries).get(question), entry)
   }
 
   claim @spent == old @spent

@@ -3,6 +3,7 @@
 // Each line is one round's batch: a CRC-32 in hex, a space and JSON. A line is synced before any of
 // its questions is sent and before the next line is begun. So a crash can only tear the last line,
 // and nobody has been asked what's in it.
+import codec
 import crc
 import io
 import json { Json }
@@ -10,6 +11,8 @@ import ./config { Cents }
 import ./desk { Order }
 import ./leads { Question }
 import ./ledger { Ledger, Outcome, Reply }
+
+part proofs/journal
 
 data Charge { question: Question, cents: Cents }
 data Batch { settled: List<Reply> = [], asked: List<Charge> = [] }
@@ -29,25 +32,82 @@ pub Unusable is Shown {
 }
 
 // It keeps other runs out until it's dropped.
-pub type Journal { log: io.Appender }
+pub type Journal { log: io.Appender, found: ProofOnly<List<u8>> }
+  // The next record will begin a line.
+  claim @log.added.size <= @log.size <= @found.size + @log.added.size and ends_a_line(@contents())
+  // The file is only added to, and keeps every batch.
+  claim every method {
+    (old self).contents().is_prefix_of(@contents()) and every batch: Batch {
+      if has_batch((old self).contents(), batch) { has_batch(@contents(), batch) }
+    }
+  }
+
+// What the file holds, if no other program has written it and no write has failed.
+pub spec fn Journal.contents(self) -> [u8] { @log.contents(@found) }
+
+// The file has a whole line which says that this question was asked, at this price.
+pub spec fn has_charge(contents: [u8], question: Question, cents: Int) -> Bool {
+  any batch: Batch {
+    has_batch(contents, batch)
+      and any charge in batch.asked { charge.question == question and charge.cents == cents }
+  }
+}
+
+// The file has a whole line which says that this question had this outcome.
+pub spec fn has_outcome(contents: [u8], question: Question, outcome: Outcome) -> Bool {
+  any batch: Batch {
+    has_batch(contents, batch)
+      and any reply in batch.settled { reply.question == question and reply.outcome == outcome }
+  }
+}
 
 // Returns the journal, and the ledger as the earlier runs left it.
 pub fn open(path: Path, budget: Cents) -> (Journal, Ledger) {
   claim if succeeds { result.1.budget == budget }
 
+  // It reads the file at this path, and cuts off no batch.
+  claim if succeeds {
+    result.0.log.file.name == path.display() and any io.File.read_all(file, _) returned found {
+      file.name == path.display() and found == result.0.found and every batch: Batch {
+        has_batch(result.0.contents(), batch) == has_batch(found, batch)
+      }
+    }
+  }
+
+  // Every question in the file is in the ledger, at its price.
+  claim if succeeds {
+    every question: Question {
+      every cents: Cents {
+        if has_charge(result.0.contents(), question, cents) {
+          result.1.entries.get(question)?.cents == cents
+        }
+      }
+    }
+  }
+
+  // Every answer in the ledger is in the file, under the same question.
+  claim if succeeds {
+    every question, entry in result.1.entries {
+      if entry.settled is some(settled) and settled.outcome is :answered(_) {
+        has_outcome(result.0.contents(), question, settled.outcome)
+      }
+    }
+  }
+
   var log = io.open_appender(path, wait: 0s) catch io.Error { reason: :busy, .. } {
     fail Unusable.in_use
   }
 
-  (batches, end) = read_batches(log.file.read_all())
+  found = log.file.read_all()
+  (batches, end) = read_batches(found)
   book = replay(batches, budget)
   if end < log.size {
     Log.line("leads: dropping the journal's last line, which an earlier run didn't finish")
-    log.cut_to(end)
   }
 
+  log.cut_to(end)
   log.sync()  // A run that was killed may have left its last line unsynced.
-  (Journal { log }, book)
+  (Journal { log, found: proof_only(found) }, book)
 }
 
 // Makes these replies and charges durable.
@@ -56,34 +116,145 @@ pub fn Journal.record(edit self, replies: [Reply], orders: [Order]) {
     io.Appender.add returned _ and @log.synced_size == @log.size
   }
 
+  // The file then has each order at its price, and each reply.
+  claim if succeeds {
+    (every order in orders {
+      has_charge(@contents(), order.ticket.question, order.ticket.cents)
+    }) and every reply in replies { has_outcome(@contents(), reply.question, reply.outcome) }
+  }
+
+  // It adds at most one line, which has just these replies and orders.
+  claim @contents() == (old self).contents() or any batch: Batch {
+    spec start = (old self).contents().size
+    batch.is_record_of(replies, orders)
+      and start < @contents().size
+      and is_line_of(@contents()[start..@contents().size - 1], batch)
+  }
+
   if replies.is_empty() and orders.is_empty() { return }
   asked = orders.map(order => Charge { question: order.ticket.question, cents: order.ticket.cents })
-  @log.add(line_of(Batch { settled: copy replies, asked }))
+  line = line_of(Batch { settled: copy replies, asked })
+  proof adding_a_line(@contents(), line.bytes[..line.size - 1])
+  @log.add(line)
+  prove @contents() == (old self).contents() + line.bytes[..line.size - 1] + "\n"
   @log.sync()
 }
 
-fn prefix_for(body: [u8]) -> Text { "{Int(crc.crc32(0, body)).hex(8)} " }
+spec fn Batch.is_record_of(self, replies: [Reply], orders: [Order]) -> Bool {
+  @settled == replies and @asked.size == orders.size and every at, order in orders {
+    @asked[at].question == order.ticket.question and @asked[at].cents == order.ticket.cents
+  }
+}
+
+const prefix_size = 9
+
+spec fn checksum_of(body: [u8]) -> [u8] {
+  opaque
+
+  claim result.size == 8 and not result.has('\n')
+
+  codec.hex_of(crc.crc32_of(0, body).be_bytes())
+}
+
+// The line, which is without its line break, has the right checksum and stands for this batch.
+spec fn is_line_of(line: [u8], batch: Batch) -> Bool {
+  opaque
+  line.size >= prefix_size and not line.has('\n') and {
+    body = line[prefix_size..]
+    line[..prefix_size] == checksum_of(body) + " "
+      and is_utf8(json.unmarked(body))
+      and json.means_as_saved(json.unmarked(body), batch)
+  }
+}
+
+// There's a whole line from `start` to the line break at `stop`.
+spec fn is_line_at(contents: [u8], start: Int, stop: Int) -> Bool {
+  0 <= start <= stop < contents.size
+    and (start == 0 or contents[start - 1] == '\n')
+    and contents[stop] == '\n'
+}
+
+// One of the file's lines stands for this batch, whatever the others hold.
+spec fn has_batch(contents: [u8], batch: Batch) -> Bool {
+  opaque
+  any stop in 0..contents.size {
+    any start in 0..stop {
+      is_line_at(contents, start, stop) and is_line_of(contents[start..stop], batch)
+    }
+  }
+}
+
+fn prefix_for(body: [u8]) -> Text {
+  claim result == checksum_of(body) + " "
+
+  "{codec.hex(crc.crc32(0, body).be_bytes())} "
+}
 
 fn line_of(batch: Batch) -> Text {
+  claim result.bytes.last() == '\n' and is_line_of(result.bytes[..result.size - 1], batch)
+
   body = json.encode(batch)
   "{prefix_for(body)}{body}\n"
 }
 
 // Returns the batches, and where the last whole one ends.
 fn read_batches(contents: [u8]) -> (List<Batch>, Size) {
+  claim if succeeds {
+    result.1 <= contents.size
+      and ends_a_line(contents[..result.1])
+      and are_batches_of(result.0, contents[..result.1])
+  }
+
+  // What's left over has no batch.
+  claim if succeeds {
+    every batch: Batch {
+      has_batch(contents, batch) == has_batch(contents[..result.1], batch)
+    }
+  }
+
   var batches = List<Batch>(), end = 0
   while contents[end..].cut('\n') is (line, some(rest)) {
-    damaged = Unusable.damaged(batches.size + 1)
-    body = line.cut(' ').1 else []
-    if not line.starts_with(prefix_for(body)) {
-      if rest.is_empty() { break } else { fail damaged }
+    invariant 0 <= end <= contents.size and ends_a_line(contents[..end])
+    invariant are_batches_of(batches, contents[..end])
+
+    prove contents[..end + line.size + 1] == contents[..end] + line + "\n"
+    proof adding_a_line(contents[..end], line)
+    batch = read_line(line) catch _ { fail Unusable.damaged(batches.size + 1) } else {
+      if not rest.is_empty() { fail Unusable.damaged(batches.size + 1) }
+      prove contents == contents[..end] + line + "\n"
+      return (batches, end)
     }
 
-    batches.push(json.decode_saved<Batch>(body) catch _ { fail damaged })
+    batches.push(batch)
     end += line.size + 1
   }
 
+  proof adding_part_of_a_line(contents[..end], contents[end..])
   (batches, end)
+}
+
+// Returns none if the checksum is wrong.
+fn read_line(line: [u8]) -> Batch? {
+  proved require not line.has('\n')
+  claim if succeeds and result is some(read) { is_line_of(line, read) }
+  claim every batch: Batch {
+    if is_line_of(line, batch) { succeeds and json.is_copy(result, batch) }
+  }
+
+  body = try line.slice(prefix_size, line.size)
+  if not line.starts_with(prefix_for(body)) { return none }
+  json.decode_saved<Batch>(body)
+}
+
+spec fn ends_a_line(contents: [u8]) -> Bool { contents.is_empty() or contents.last() == '\n' }
+
+// Each of these batches is in the file, and each one in the file is among them.
+spec fn are_batches_of(batches: [Batch], contents: [u8]) -> Bool {
+  (every read in batches { has_batch(contents, read) }) and every batch: Batch {
+    if has_batch(contents, batch) {
+      any read in batches { json.is_copy(read, batch) }
+    }
+  }
 }
 
 fn replay(batches: [Batch], budget: Cents) -> Ledger {

@@ -27,6 +27,21 @@ test "the next run knows the answers, and still counts the question that got non
   expect book.entries[about("b")].settled?.outcome == Outcome.interrupted
 }
 
+// Folders in use have lines like these, so a change to the format mustn't lose them.
+test "a journal that an earlier version wrote is read, and a line is still written the same way" {
+  saved = `d372a17e {"settled":[],`
+    + `"asked":[{"question":{"helper":"firms","fields":[["domain","a"]]},"cents":5}]}`
+    + "\n"
+    + `3025bf5c {"settled":[{"question":{"helper":"firms","fields":[["domain","a"]]},`
+    + `"outcome":{"answered":{"size":"1"}}}],`
+    + `"asked":[{"question":{"helper":"firms","fields":[["domain","b"]]},"cents":5}]}`
+    + "\n"
+  ask(["a", "b"])
+  expect Fs.files["journal"].utf8_lossy() == saved
+  Fs.files["journal"] = copy saved.bytes
+  expect reopened().entries[about("a")].settled?.outcome == answer("size=1")
+}
+
 test "a budget below what has been spent is refused" {
   ask(["a", "b"])
   expect reopened(10).cents_left() == 0

@@ -77,11 +77,15 @@ fn record_and_send(
     helpers.helpers.get(order.helper)?.name == order.ticket.question.helper
   }
 
-  // No question is sent until it's in the journal.
+  // No question is sent until it's in the journal, with its price.
   claim before Pool.ask(_, order) {
-    last Journal.record(_, _, recorded) returned _
+    last Journal.record(saved, _, recorded) returned _
       and recorded.any(one => one.ticket.question == order.ticket.question)
+      and journal.has_charge(saved.contents(), order.ticket.question, order.ticket.cents)
   }
+
+  // Every question that's paid for is sent.
+  claim if succeeds { Pool.ask.calls.size == orders.size }
 
   log.record(replies, orders)
   for order in take orders { helpers.ask(order) }

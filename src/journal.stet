@@ -220,7 +220,7 @@ fn read_batches(contents: [u8]) -> (List<Batch>, Size) {
     prove contents[..end + line.size + 1] == contents[..end] + line + "\n"
     proof adding_a_line(contents[..end], line)
     batch = read_line(line) catch _ { fail Unusable.damaged(batches.size + 1) } else {
-      if not rest.is_empty() { fail Unusable.damaged(batches.size + 1) }
+      if not rest.is_empty() or is_two_lines(line) { fail Unusable.damaged(batches.size + 1) }
       prove contents == contents[..end] + line + "\n"
       return (batches, end)
     }
@@ -229,9 +229,15 @@ fn read_batches(contents: [u8]) -> (List<Batch>, Size) {
     end += line.size + 1
   }
 
+  if is_two_lines(contents[end..]) { fail Unusable.damaged(batches.size + 1) }
   proof adding_part_of_a_line(contents[..end], contents[end..])
   (batches, end)
 }
+
+// Whether a second record begins in what looks like one line, because the break before it is
+// damaged. The first one was synced, so its questions were sent, and it can't be dropped as torn.
+// No value can imitate a record's start, since JSON escapes its quotes.
+fn is_two_lines(tail: [u8]) -> Bool { tail[min(prefix_size, tail.size)..].contains(` {"settled":`) }
 
 // Returns none if the checksum is wrong.
 fn read_line(line: [u8]) -> Batch? {

@@ -63,6 +63,17 @@ test "a torn last line is dropped, and the next line follows the one before" {
   expect reopened().entries.keys() == [about("a"), about("c")]
 }
 
+test "a line that's cut short anywhere is dropped, even if a value looks like the start of another" {
+  ask(["a"])
+  first = copy Fs.files["journal"]
+  question = Question { helper: ` {`, fields: [("settled", first.utf8_lossy())] }
+  line = line_of(Batch { asked: [Charge { question, cents: 1 }] })
+  for size in 0..line.size {
+    Fs.files["journal"] = first + line.bytes[..size]
+    expect reopened().spent == 5 and Fs.files["journal"] == first
+  }
+}
+
 test "damage before the last line is refused, and left as it is" (position: u8, flip: u8) {
   ask(["a", "b", "c"])
   first_line = Fs.files["journal"].find('\n') else panic("there are three lines")
@@ -70,6 +81,20 @@ test "damage before the last line is refused, and left as it is" (position: u8, 
   before = copy Fs.files["journal"]
   expect reopened() fails Unusable.damaged(1)
   expect Fs.files["journal"] == before
+}
+
+test "damage to any byte before the last line is refused, even to the break that precedes it" {
+  ask(["a", "b"])
+  whole = copy Fs.files["journal"]
+  first_break = whole.find('\n') else panic("there are two lines")
+  torn_off = each(0, 1, 50)  // The last line may be torn too.
+  for at in 0..=first_break {
+    var damaged = copy whole[..whole.size - torn_off]
+    damaged[at] ^= 1
+    Fs.files["journal"] = damaged
+    expect reopened() fails Unusable.damaged(1)
+    expect Fs.files["journal"] == damaged
+  }
 }
 
 test "a line that's missing or repeated is refused" {

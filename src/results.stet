@@ -35,14 +35,24 @@ pub fn of(work: Desk, columns: [Column], in_service: [Bool]) -> Results {
   }
 }
 
-fn row(lead: Lead, columns: [Column]) -> List<Text> {
-  // What the team entered is shown exactly, and credited to the team.
-  claim result.size == 2 * columns.size
-  claim every at, column in columns {
-    if lead.values.get(column.field) is some(value) and value.source is :team {
-      result[at] == value.text and result[columns.size + at] == config.team
+// The row has the lead's values and then their sources. What the team entered is shown exactly, and
+// so is what a helper gave, apart from the marks that keep it from being run as a formula.
+spec fn shows(cells: [[u8]], lead: Lead, columns: [Column]) -> Bool {
+  cells.size >= 2 * columns.size and every at, column in columns {
+    (shown, source) = (cells[at], cells[columns.size + at])
+    if lead.values.get(column.field) is some(value) {
+      match value.source {
+        :team => shown == value.text and source == "team"
+        :helper(name) => csv.reads_back_as(shown, value.text, true) and source == name
+      }
+    } else {
+      shown.is_empty() and source.is_empty()
     }
   }
+}
+
+fn row(lead: Lead, columns: [Column]) -> List<Text> {
+  claim result.size == 2 * columns.size and shows(result, lead, columns)
 
   columns.map(column => value_cell(lead.values.get(column.field)))
     + columns.map(column => source_cell(lead.values.get(column.field)))
@@ -67,8 +77,13 @@ fn source_cell(known: read Value?) -> Text {
 // A helper's text comes from outside, so it's marked wherever a spreadsheet would run it. Writing
 // the whole file for people would mark the team's own values too, such as the handle @acme.
 fn without_formula(text: Str) -> Text {
+  claim csv.reads_back_as(result, text, true)
+
+  cells = [Text(text)]
   var writer = csv.Writer.for_people(',')
-  writer.write_cell(text)
+  writer.write_row(cells)
+  proof csv.written_table_grows(writer.pending_text(), "", [cells], 0, writer)
+  proof csv.written_table_reads_back(writer.pending_text(), [cells], ',', true)
   rows = csv.rows(writer.take_text(), ',') catch _ { panic("a Writer's text is valid CSV") }
   rows[0][0]
 }

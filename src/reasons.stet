@@ -14,6 +14,7 @@ pub fn why_unfinished(
 ) -> Text? {
   // A lead has no reason only if it has every wanted field.
   claim (result is none) == every field in (old planner).config.wanted { lead.values.has(field) }
+  claim if result is some(reason) { not reason.is_empty() }
 
   match planner.plan(lead, book, in_service) {
     :finished => none

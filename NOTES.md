@@ -40,6 +40,9 @@ Values
   values and fields that aren't in `supplies` are ignored.
 - In the results, a looked-up value that a spreadsheet would run as a formula gets a `'` in front.
   The team's values never do, though a cell with only spaces comes out empty.
+- While the results are being replaced, unfinished.csv has just the line "These results are
+  incomplete. Run leads again." It stays if the run fails there, so the two files are never from
+  different runs.
 
 Helpers
 - A helper that can't be started stops the run before anything is spent.

@@ -44,6 +44,8 @@ const finished_name = "finished.csv"
 const unfinished_name = "unfinished.csv"
 const journal_name = "leads.journal"
 
+const incomplete_notice = "These results are incomplete. Run leads again.\r\n"
+
 const exit_failed: u8 = 1
 const exit_refused: u8 = 2
 const exit_helper_lost: u8 = 3
@@ -84,6 +86,9 @@ fn open_journal(out: Path, budget: Cents) -> (Journal, Ledger) {
 }
 
 fn publish(out: Path, found: Results, book: Ledger) {
+  // A crash mustn't leave an old file beside a new one, where a lead could be in both or in
+  // neither. Removing the old one would lose its permissions.
+  io.save("{out}/{unfinished_name}", incomplete_notice)
   io.save("{out}/{finished_name}", found.finished)
   io.save("{out}/{unfinished_name}", found.unfinished)
   questions = book.entries.size.with_noun("question", "questions")

@@ -177,6 +177,17 @@ test "whatever fails, nothing is asked twice or beyond the budget, and no lead i
   })
 }
 
+test "whatever fails, the two results files are never from different runs" {
+  with_leads("domain,size,region\nacme,,\n", () => {
+    expect run_command(command(0)).stdout.starts_with("0 finished, 1 unfinished")
+    write_file("leads.csv", "domain,size,region\nacme,1,EU\n")
+    _ = simulate(() => run_command(command(0)))
+    if read_file("out/unfinished.csv") != "These results are incomplete. Run leads again.\r\n" {
+      expect rows("finished").size + rows("unfinished").size == 1
+    }
+  })
+}
+
 test "two runs at once don't both pay" {
   with_leads("email\na@acme\n", () => {
     codes = simulate(only: [], () => tasks.map_index(2, _ => run_command(command(100)).exit_code))

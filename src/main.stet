@@ -20,6 +20,7 @@ claim never uses Ledger.new except [journal.open]
 claim never uses Ledger.charge except [desk.Desk.advance, journal.replay]
 claim never uses Ledger.settle except [Desk.settle, Ledger.abandon_awaited, journal.replay]
 claim never uses Desk.settle except [runner.collect]
+claim never uses Desk.dispatch except [runner.run]
 claim never uses Pool.ask except [runner.record_and_send]
 claim never uses children.Children.send except [Pool.ask]
 claim never uses children.Children.add except [Pool.start_worker]
@@ -53,12 +54,21 @@ const exit_helper_lost: u8 = 3
 // The run didn't begin, so nothing was spent.
 data Refused { reason: LogLine }
 
+fn finished_file(out: Path) -> Path { "{out}/{finished_name}" }
+fn unfinished_file(out: Path) -> Path { "{out}/{unfinished_name}" }
+fn journal_file(out: Path) -> Path { "{out}/{journal_name}" }
+
 fn read_config(file: Path) -> Config {
   source = io.read(file) catch e { fail Refused { reason: "{e}" } }
   config.parse(source) catch e { fail Refused { reason: "{file.display()}: {e}" } }
 }
 
 fn read_sheet(file: Path, settings: Config) -> Sheet {
+  claim if succeeds {
+    sheets.has_columns_for(result.columns, settings)
+      and any io.read_text(from, _) returned text { from == file and result.is_reading_of(text) }
+  }
+
   text = io.read_text(file) catch e { fail Refused { reason: "{e}" } }
   sheets.parse(text, settings) catch e { fail Refused { reason: "{file.display()}: {e}" } }
 }
@@ -76,7 +86,7 @@ fn prepare_folder(options: Options) {
 }
 
 fn open_journal(out: Path, budget: Cents) -> (Journal, Ledger) {
-  path: Path = "{out}/{journal_name}"
+  path = journal_file(out)
   journal.open(path, budget) catch e {
     match e {
       journal.Unusable(cause) => fail Refused { reason: "{path.display()}: {cause}" }
@@ -86,17 +96,51 @@ fn open_journal(out: Path, budget: Cents) -> (Journal, Ledger) {
 }
 
 fn publish(out: Path, found: Results, book: Ledger) {
+  // Each file ends up with its own text.
+  claim if succeeds {
+    last io.save(path, text, _) returned _
+      and path == unfinished_file(out)
+      and text == found.unfinished
+  }
+
+  claim if succeeds {
+    any io.save(path, text, _) returned _ { path == finished_file(out) and text == found.finished }
+  }
+
   // A crash mustn't leave an old file beside a new one, where a lead could be in both or in
   // neither. Removing the old one would lose its permissions.
-  io.save("{out}/{unfinished_name}", incomplete_notice)
-  io.save("{out}/{finished_name}", found.finished)
-  io.save("{out}/{unfinished_name}", found.unfinished)
+  io.save(unfinished_file(out), incomplete_notice)
+  io.save(finished_file(out), found.finished)
+  io.save(unfinished_file(out), found.unfinished)
   questions = book.entries.size.with_noun("question", "questions")
   Console.print("{found.finished_count} finished, {found.unfinished_count} unfinished")
   Console.print("{book.spent}c of {book.budget}c spent on {questions}")
 }
 
 fn fill_in(options: Options) -> u8 {
+  // The work is done once. It starts from the journal's ledger, under the budget that was given.
+  claim runner.run.calls.size <= 1
+  claim before runner.run(work, _, log, _) {
+    journal.open.calls.size == 1 and any journal.open(path, _) returned opened {
+      path == journal_file(options.out.path())
+        and identical(work.book, opened.1)
+        and work.book.budget == options.budget
+        and log.contents() == opened.0.contents()
+    }
+  }
+
+  // The results are about the leads and the helpers in the files that were given.
+  claim before results.of(work, columns, _) {
+    last read_sheet(file, _) returned sheet
+      and file == options.leads.path()
+      and identical(work.entered, sheet.leads)
+      and columns == sheet.columns
+      and sheets.has_columns_for(columns, work.planner.config)
+  }
+
+  claim before publish(_, found, _) { last results.of returned made and found == made }
+  claim if succeeds { publish returned _ }
+
   settings = read_config(options.helpers.path())
   Sheet { columns, leads } = read_sheet(options.leads.path(), settings)
   prepare_folder(options) catch io.Error(e) { fail Refused { reason: "{e}" } }

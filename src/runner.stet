@@ -18,6 +18,10 @@ pub fn run(
 ) -> SignalKind? {
   proved require identical(helpers.helpers, work.planner.config.helpers)
 
+  // It's the same desk at the end, with the same leads, and a ledger that has only been added to.
+  claim identical(work.entered, (old work).entered) and work.book.follows((old work).book)
+  claim identical(work.planner.config, (old work).planner.config)
+
   var replies = List<Reply>(), stopped_by: SignalKind? = none
   while stopped_by is none {
     invariant identical(helpers.helpers, work.planner.config.helpers)

@@ -52,13 +52,31 @@ pub fn field_name(heading: Str) -> Text { unicode.lower(unicode.trim(heading)) }
 
 // An unknown key is refused, so that a misspelled one doesn't silently take a default.
 pub fn parse(source: [u8]) -> Config {
-  var config = json.decode_strict<Config>(source)
-
-  // Listing the same fields another way mustn't make an old question look new.
-  for edit helper in config.helpers {
-    helper.requires.sort()
-    helper.requires.dedup()
+  claim if succeeds {
+    json.decode_strict<Config>(source) returns given
+      and result.wanted == given.wanted
+      and result.helpers.size == given.helpers.size
+      and every at, helper in result.helpers { helper.is_tidy_form_of(given.helpers[at]) }
   }
 
+  var config = json.decode_strict<Config>(source)
+
+  for edit helper in config.helpers { helper.tidy() }
   config
+}
+
+// Listing the same fields another way mustn't make an old question look new.
+fn Helper.tidy(edit self) {
+  claim @is_tidy_form_of(old self)
+
+  @requires.sort()
+  @requires.dedup()
+}
+
+// All that differs is that its required fields are in order, with none twice.
+spec fn Helper.is_tidy_form_of(self, given: Helper) -> Bool {
+  self == Helper { ..given, requires: @requires }
+    and (every field in given.requires { @requires.has(field) })
+    and (every field in @requires { given.requires.has(field) })
+    and every at in 1..@requires.size { @requires[at - 1] < @requires[at] }
 }

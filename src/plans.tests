@@ -54,3 +54,20 @@ test "a lead takes no answer that's about another value, or to another helper's 
   catch_up(edit lead, three_helpers(), book)
   expect lead == lead_with("email=x")
 }
+
+data Situation { has_field: [Bool; 5], in_service: [Bool; 3], has_firms_missed: Bool, budget: u8 }
+
+test "a planner that remembers routes plans as a new one does" (situations: List<Situation>) {
+  var planner = Planner.new(three_helpers())
+  for situation in situations {
+    var lead = Lead.new(), book = Ledger.new(Int(situation.budget))
+    for at, field in ["name", "email", "domain", "size", "region"] {
+      if situation.has_field[at] { lead.fill(field, "x", :team) }
+    }
+
+    if situation.has_firms_missed { enter(edit book, "firms", "domain=x", answer("")) }
+    var fresh = Planner.new(three_helpers())
+    expect planner.plan(lead, book, situation.in_service)
+      == fresh.plan(lead, book, situation.in_service)
+  }
+}

@@ -64,6 +64,9 @@ pub spec fn has_outcome(contents: [u8], question: Question, outcome: Outcome) ->
 // Returns the journal, and the ledger as the earlier runs left it.
 pub fn open(path: Path, budget: Cents) -> (Journal, Ledger) {
   claim if succeeds { result.1.budget == budget }
+  claim if succeeds {
+    io.Appender.sync returned _ and result.0.log.synced_size == result.0.log.size
+  }
 
   // It reads the file at this path, and cuts off no batch.
   claim if succeeds {
@@ -112,7 +115,7 @@ pub fn open(path: Path, budget: Cents) -> (Journal, Ledger) {
 
 // Makes these replies and charges durable.
 pub fn Journal.record(edit self, replies: [Reply], orders: [Order]) {
-  claim if succeeds and not orders.is_empty() {
+  claim if succeeds and not (replies.is_empty() and orders.is_empty()) {
     io.Appender.add returned _ and @log.synced_size == @log.size
   }
 

@@ -100,6 +100,24 @@ test "a helper is taken out of service after five failures in a row" {
   expect pool.in_service == [false] and not pool.reserve(0)
 }
 
+test "a miss is an answer, and starts the count of failures again" {
+  var pool = pool_that([])
+  for id in 1..=9 {
+    if id == 4 {
+      // The worker that this question starts is the only one that replies.
+      Exec.register_once("firms", Script {
+        steps: [:read_until("\n"), :stdout(`{"id":4,"fields":{}}` + "\n"), :read_until("\n")],
+      })
+    }
+
+    expect pool.in_service == [true]
+    pool.send("{id}")
+    expect pool.outcomes() == [if id == 4 { answer("") } else { Outcome.helper_ended }]
+  }
+
+  expect pool.in_service == [false]
+}
+
 test "a helper that can't be restarted is taken out of service before it's paid" {
   var pool = pool_that([])
   pool.send("a")

@@ -22,9 +22,27 @@ pub fn run(
   claim identical(work.entered, (old work).entered) and work.book.follows((old work).book)
   claim identical(work.planner.config, (old work).planner.config)
 
+  // Each round's replies go to the journal, all of them and no others, before the next are taken.
+  claim before Journal.record(_, recorded, _) {
+    Journal.record.calls.size == collect.calls.size
+      and if collect called {
+        last collect returned taken and identical(taken, recorded)
+      } else {
+        recorded.is_empty()
+      }
+  }
+
+  claim if succeeds { Journal.record.calls.size == collect.calls.size + 1 }
+
   var replies = List<Reply>(), stopped_by: SignalKind? = none
   while stopped_by is none {
     invariant identical(helpers.helpers, work.planner.config.helpers)
+    invariant Journal.record.calls.size == collect.calls.size
+    invariant if collect called {
+      last collect returned taken and identical(taken, replies)
+    } else {
+      replies.is_empty()
+    }
 
     in_service = copy helpers.in_service
     orders = work.dispatch(in_service, helper => helpers.reserve(helper))

@@ -88,6 +88,17 @@ pub fn open(path: Path, budget: Cents) -> (Journal, Ledger) {
     }
   }
 
+  // Every outcome in the file is in the ledger.
+  claim if succeeds {
+    every question: Question {
+      every outcome: Outcome {
+        if has_outcome(result.0.contents(), question, outcome) {
+          result.1.entries.get(question)?.settled?.outcome == outcome
+        }
+      }
+    }
+  }
+
   // Every answer in the ledger is in the file, under the same question.
   claim if succeeds {
     every question, entry in result.1.entries {
@@ -274,8 +285,11 @@ fn replay(batches: [Batch], budget: Cents) -> Ledger {
       and result.spent == batches.sum(batch => batch.asked.sum(charge => charge.cents))
   }
 
-  // Each of its answers was recorded for that question.
-  claim if succeeds { has_only_answers_from(result, batches) }
+  // It has every recorded outcome, and each of its answers was recorded for that question.
+  claim if succeeds {
+    (every batch in batches { has_replies(result, batch.settled) })
+      and has_only_answers_from(result, batches)
+  }
 
   spent = batches.sum(batch => batch.asked.sum(charge => i128(charge.cents)))
   if spent > budget { fail Unusable.over_budget(spent) }
@@ -284,10 +298,12 @@ fn replay(batches: [Batch], budget: Cents) -> Ledger {
   for at, batch in batches {
     invariant book.budget == budget and has_only_answers_from(book, batches)
     invariant every done in batches[..at] { has_charges(book, done.asked) }
+    invariant every done in batches[..at] { has_replies(book, done.settled) }
     invariant book.spent == batches[..at].sum(done => done.asked.sum(charge => charge.cents))
 
     spec earlier = book
-    for reply in batch.settled {
+    for count, reply in batch.settled {
+      invariant has_replies(book, batch.settled[..count])
       invariant book.follows(earlier) and book.spent == earlier.spent
       invariant has_only_answers_from(book, batches)
 
@@ -295,6 +311,7 @@ fn replay(batches: [Batch], budget: Cents) -> Ledger {
     }
 
     for count, charge in batch.asked {
+      invariant has_replies(book, batch.settled)
       invariant book.follows(earlier) and has_charges(book, batch.asked[..count])
       invariant book.spent == earlier.spent + batch.asked[..count].sum(done => done.cents)
       invariant has_only_answers_from(book, batches)
@@ -309,6 +326,13 @@ fn replay(batches: [Batch], budget: Cents) -> Ledger {
 
 spec fn has_charges(book: Ledger, charges: [Charge]) -> Bool {
   every charge in charges { book.entries.get(charge.question)?.cents == charge.cents }
+}
+
+spec fn has_replies(book: Ledger, replies: [Reply]) -> Bool {
+  every reply in replies {
+    book.entries.get(reply.question)?.settled is some(settled)
+      and identical(settled.outcome, reply.outcome)
+  }
 }
 
 spec fn has_only_answers_from(book: Ledger, batches: [Batch]) -> Bool {

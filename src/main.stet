@@ -59,6 +59,12 @@ fn unfinished_file(out: Path) -> Path { "{out}/{unfinished_name}" }
 fn journal_file(out: Path) -> Path { "{out}/{journal_name}" }
 
 fn read_config(file: Path) -> Config {
+  claim if succeeds {
+    any io.read(from, _) returned contents {
+      from == file and config.parse(contents) returns parsed and identical(parsed, result)
+    }
+  }
+
   source = io.read(file) catch e { fail Refused { reason: "{e}" } }
   config.parse(source) catch e { fail Refused { reason: "{file.display()}: {e}" } }
 }
@@ -136,6 +142,9 @@ fn fill_in(options: Options) -> u8 {
       and identical(work.entered, sheet.leads)
       and columns == sheet.columns
       and sheets.has_columns_for(columns, work.planner.config)
+      and last read_config(helpers_file) returned given
+      and helpers_file == options.helpers.path()
+      and identical(work.planner.config, given)
   }
 
   claim before publish(_, found, _) { last results.of returned made and found == made }

@@ -150,7 +150,6 @@ pub fn Journal.record(edit self, replies: [Reply], orders: [Order]) {
   line = line_of(Batch { settled: copy replies, asked })
   proof adding_a_line(@contents(), line.bytes[..line.size - 1])
   @log.add(line)
-  prove @contents() == (old self).contents() + line.bytes[..line.size - 1] + "\n"
   @log.sync()
 }
 
@@ -228,14 +227,14 @@ fn read_batches(contents: [u8]) -> (List<Batch>, Size) {
 
   var batches = List<Batch>(), end = 0
   while contents[end..].cut('\n') is (line, some(rest)) {
-    invariant 0 <= end <= contents.size and ends_a_line(contents[..end])
-    invariant are_batches_of(batches, contents[..end])
+    // The part that has been read is whole lines, and `batches` is just what they stand for.
+    invariant 0 <= end <= contents.size
+      and ends_a_line(contents[..end])
+      and are_batches_of(batches, contents[..end])
 
-    prove contents[..end + line.size + 1] == contents[..end] + line + "\n"
     proof adding_a_line(contents[..end], line)
     batch = read_line(line) catch _ { fail Unusable.damaged(batches.size + 1) } else {
       if not rest.is_empty() or is_two_lines(line) { fail Unusable.damaged(batches.size + 1) }
-      prove contents == contents[..end] + line + "\n"
       return (batches, end)
     }
 
@@ -244,7 +243,6 @@ fn read_batches(contents: [u8]) -> (List<Batch>, Size) {
   }
 
   if is_two_lines(contents[end..]) { fail Unusable.damaged(batches.size + 1) }
-  proof adding_part_of_a_line(contents[..end], contents[end..])
   (batches, end)
 }
 

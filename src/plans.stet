@@ -61,6 +61,7 @@ pub fn catch_up(edit lead: Lead, config: Config, book: Ledger) {
   claim has_true_sources(lead, old lead, config, book)
 
   while not is_finished(lead, config) {
+    // Values never change, so a question that was about the lead stays so as it learns more.
     invariant lead.keeps(old lead) and has_true_sources(lead, old lead, config, book)
 
     spec earlier = lead

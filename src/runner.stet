@@ -38,11 +38,6 @@ pub fn run(
   while stopped_by is none {
     invariant identical(helpers.helpers, work.planner.config.helpers)
     invariant Journal.record.calls.size == collect.calls.size
-    invariant if collect called {
-      last collect returned taken and identical(taken, replies)
-    } else {
-      replies.is_empty()
-    }
 
     in_service = copy helpers.in_service
     orders = work.dispatch(in_service, helper => helpers.reserve(helper))

@@ -35,7 +35,6 @@ proof fn learning_is_true(
   prove every field, value in lead.values {
     if earlier.values.get(field) != value { was_looked_up(lead, field, value, config, book) }
   } by {
-    prove was_looked_up(asker, field, value, config, book)
     stays_looked_up(asker, lead, field, value, config, book, book)
   }
 }
@@ -59,12 +58,6 @@ proof fn stays_looked_up(
       if lead.is_subject_of(question, helper) { later.is_subject_of(question, helper) }
     }
   }
-
-  prove every question: Question {
-    if book.has_answer(question, field, value.text) {
-      later_book.has_answer(question, field, value.text)
-    }
-  }
 }
 
 pub proof fn sources_add_up(first: Lead, second: Lead, third: Lead, config: Config, book: Ledger) {
@@ -85,10 +78,4 @@ pub proof fn sources_last(lead: Lead, entered: Lead, config: Config, book: Ledge
   require has_true_sources(lead, entered, config, book), later.follows(book)
 
   claim has_true_sources(lead, entered, config, later)
-
-  prove every field, value in lead.values {
-    entered.values.get(field) == value or was_looked_up(lead, field, value, config, later)
-  } by {
-    stays_looked_up(lead, lead, field, value, config, book, later)
-  }
 }

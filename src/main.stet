@@ -25,6 +25,10 @@ claim never uses Pool.ask except [runner.record_and_send]
 claim never uses children.Children.send except [Pool.ask]
 claim never uses children.Children.add except [Pool.start_worker]
 
+// And these cover every way to change the open journal.
+claim never uses io.Appender.add except [Journal.record]
+claim never uses io.Appender.cut_to except [journal.open]
+
 // Fills in the missing fields of sales leads, by asking paid helpers.
 data Options {
   leads: cli.File,       // a CSV file, with a row of headings

@@ -35,6 +35,7 @@ Money and routes
 Values
 - A heading is matched to a field whatever its case and the space around it. Two headings for one
   field, a heading that the results need, or a row of the wrong length stops the run before it begins.
+- An empty line in the leads file isn't a lead, but a row of blank cells is.
 - Where helpers disagree, the answer that came first stands.
 - An answer's strings and numbers are values, without the space around them. Blanks, other JSON
   values and fields that aren't in `supplies` are ignored.
@@ -56,4 +57,4 @@ Helpers
 The journal
 - Only one run uses a folder at a time, and a second is refused.
 - A damaged last line can't be told from a write that a crash cut short, so it's dropped with a
-  warning. Damage before that is refused.
+  warning. Damage before that is refused, even if it's only to the line break between them.

@@ -7,6 +7,10 @@ test "a blank cell is a missing field, and a heading's case and spaces don't mat
   expect sheet.columns.map(column => column.heading) == ["Email", " Size ", "region", "domain"]
 }
 
+test "an empty line isn't a lead, but a row of blank cells is" {
+  expect parse("email,size\n\n,\n", three_helpers()).leads == [Lead.new()]
+}
+
 test "a quoted cell is kept as it was entered" {
   sheet = parse("name\n\" Acme, \"\"Inc\"\"\nUK\"\n", three_helpers())
   expect sheet.leads[0].values["name"].text == " Acme, \"Inc\"\nUK"

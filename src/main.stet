@@ -107,6 +107,10 @@ fn open_journal(out: Path, budget: Cents) -> (Journal, Ledger) {
 
 fn publish(out: Path, found: Results, book: Ledger) {
   // Each file ends up with its own text.
+  claim before io.save(path, text, _) {
+    path == unfinished_file(out) or (path == finished_file(out) and text == found.finished)
+  }
+
   claim if succeeds {
     last io.save(path, text, _) returned _
       and path == unfinished_file(out)

@@ -158,6 +158,19 @@ test "a second run asks nothing, and a larger budget only pays for what's left" 
   })
 }
 
+test "a journal whose end has been wiped is refused, and nothing is paid for again" {
+  with_leads("email\na@acme\nb@globex\n", () => {
+    expect run_command(command(14)).exit_code == 0 and Vendors.bill() == 14
+    whole = read_file("out/leads.journal") else panic("the run kept a journal")
+    kept = whole.find('\n') else panic("it has several lines")
+    write_file("out/leads.journal", whole[..kept + 1] + "\u{0}".repeat(whole.size - kept - 1))
+
+    result = run_command(command(14))
+    expect result.exit_code == 2 and result.stderr.contains("line 2 is damaged")
+    expect Vendors.bill() == 14
+  })
+}
+
 test "a value that the team enters later replaces the one that was looked up" {
   with_leads("domain,size\nacme,\n", () => {
     _ = run_command(command(10))

@@ -97,6 +97,40 @@ test "damage to any byte before the last line is refused, even to the break that
   }
 }
 
+type Damage = overwritten(u8) | taken_out | cut_off | deleted
+
+test "whatever becomes of the file, a run knows all that was recorded, or doesn't start" (
+  damage: Damage,
+  start: u16,
+  length: u16,
+) {
+  ask(["a", "b", "c"])
+  recorded = reopened().entries
+
+  whole = copy Fs.files["journal"]
+  from = Int(start) % whole.size
+  to = min(from + Int(length), whole.size)
+  left: List<u8> = match damage {
+    :overwritten(byte) => concat([whole[..from], List.filled(to - from, byte), whole[to..]])
+    :taken_out => concat([whole[..from], whole[to..]])
+    :cut_off => whole[..from]
+    :deleted => []
+  }
+
+  Fs.files["journal"] = left
+  if damage is :deleted { io.remove("journal") }
+
+  // A refusal mustn't make the next try any different.
+  for _ in 0..2 {
+    book = reopened() catch Unusable(_) {
+      expect left != whole and Fs.files["journal"] == left
+      continue
+    }
+
+    expect book.entries == recorded
+  }
+}
+
 test "a line that's missing or repeated is refused" {
   ask(["a", "b"])
   lines = Fs.files["journal"].utf8_lossy().lines().map(line => "{line}\n")

@@ -56,5 +56,7 @@ Helpers
 
 The journal
 - Only one run uses a folder at a time, and a second is refused.
-- A damaged last line can't be told from a write that a crash cut short, so it's dropped with a
-  warning. Damage before that is refused, even if it's only to the line break between them.
+- A last line that a crash cut short is dropped with a warning, since its questions were never sent.
+  A journal with any other damage is refused, and so is one that's been shortened or deleted.
+- Deleting leads.journal.size lets a run start from a journal that has lost its end. The lost
+  questions are then asked and paid for again.

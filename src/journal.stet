@@ -3,6 +3,10 @@
 // Each line is one round's batch: a CRC-32 in hex, a space and JSON. A line is synced before any of
 // its questions is sent and before the next line is begun. So a crash can only tear the last line,
 // and nobody has been asked what's in it.
+//
+// Damage to the end of the file can look just like that. So before the questions are sent, a second
+// file, the *mark*, is given the journal's new size. All that comes before the mark has to be
+// whole.
 import codec
 import crc
 import io
@@ -25,14 +29,15 @@ pub Unusable is Shown {
   fn text(self) -> LogLine {
     match self {
       :in_use => "another run is using it"
-      :damaged(line) => "line {line} is damaged, so there's no telling what has been spent"
+      :damaged(line) =>
+        "line {line} is damaged or missing, so there's no telling what has been spent"
       :over_budget(spent) => "earlier runs spent {spent}c, which is more than this budget"
     }
   }
 }
 
 // It keeps other runs out until it's dropped.
-pub type Journal { log: io.Appender, found: ProofOnly<List<u8>> }
+pub type Journal { log: io.Appender, mark: io.File, found: ProofOnly<List<u8>> }
   // The next record will begin a line.
   claim @log.added.size <= @log.size <= @found.size + @log.added.size and ends_a_line(@contents())
   // The file is only added to, and keeps every batch.
@@ -62,7 +67,7 @@ pub spec fn has_outcome(contents: [u8], question: Question, outcome: Outcome) ->
 }
 
 // Returns the journal, and the ledger as the earlier runs left it.
-pub fn open(path: Path, budget: Cents) -> (Journal, Ledger) {
+pub fn open(path: Path, mark_path: Path, budget: Cents) -> (Journal, Ledger) {
   claim if succeeds { result.1.budget == budget }
   claim if succeeds {
     io.Appender.sync returned _ and result.0.log.synced_size == result.0.log.size
@@ -75,6 +80,11 @@ pub fn open(path: Path, budget: Cents) -> (Journal, Ledger) {
         has_batch(result.0.contents(), batch) == has_batch(found, batch)
       }
     }
+  }
+
+  // Its whole lines reach the mark that it found.
+  claim if succeeds {
+    last read_mark returned marked and marked <= result.0.log.size
   }
 
   // Every question in the file is in the ledger, at its price.
@@ -112,8 +122,10 @@ pub fn open(path: Path, budget: Cents) -> (Journal, Ledger) {
     fail Unusable.in_use
   }
 
+  mark = io.open_to_write(mark_path)
   found = log.file.read_all()
   (batches, end) = read_batches(found)
+  if end < read_mark(mark.read_all()) { fail Unusable.damaged(batches.size + 1) }
   book = replay(batches, budget)
   if end < log.size {
     Log.line("leads: dropping the journal's last line, which an earlier run didn't finish")
@@ -121,13 +133,19 @@ pub fn open(path: Path, budget: Cents) -> (Journal, Ledger) {
 
   log.cut_to(end)
   log.sync()  // A run that was killed may have left its last line unsynced.
-  (Journal { log, found: proof_only(found) }, book)
+  write_mark(mark, log)
+  (Journal { log, mark, found: proof_only(found) }, book)
 }
 
 // Makes these replies and charges durable.
 pub fn Journal.record(edit self, replies: [Reply], orders: [Order]) {
   claim if succeeds and not (replies.is_empty() and orders.is_empty()) {
     io.Appender.add returned _ and @log.synced_size == @log.size
+  }
+
+  // The mark then covers the new line.
+  claim if succeeds and not (replies.is_empty() and orders.is_empty()) {
+    last write_mark(_, marked) returned _ and marked.size == @log.size
   }
 
   // The file then has each order at its price, and each reply.
@@ -151,6 +169,22 @@ pub fn Journal.record(edit self, replies: [Reply], orders: [Order]) {
   proof adding_a_line(@contents(), line.bytes[..line.size - 1])
   @log.add(line)
   @log.sync()
+  write_mark(@mark, @log)
+}
+
+fn write_mark(mark: io.File, log: io.Appender) {
+  // A mark that was ahead of the disk would get the journal refused after a power cut.
+  proved require log.synced_size == log.size
+
+  digits = "{log.size}"
+  mark.write_at(0, "{prefix_for(digits)}{digits}\n")
+  mark.sync()
+}
+
+// A mark that's new, or that a crash has torn, says nothing about the journal, and so is 0.
+fn read_mark(contents: [u8]) -> Int {
+  digits = checked_body(contents.cut('\n').0) else return 0
+  digits.to_int() else 0
 }
 
 spec fn Batch.is_record_of(self, replies: [Reply], orders: [Order]) -> Bool {
@@ -259,9 +293,13 @@ fn read_line(line: [u8]) -> Batch? {
     if is_line_of(line, batch) { succeeds and json.is_copy(result, batch) }
   }
 
+  json.decode_saved<Batch>(try checked_body(line))
+}
+
+// Returns what follows the line's checksum, or none if that's wrong.
+inline fn checked_body(line: [u8]) -> [u8]? {
   body = try line.slice(prefix_size, line.size)
-  if not line.starts_with(prefix_for(body)) { return none }
-  json.decode_saved<Batch>(body)
+  if line.starts_with(prefix_for(body)) { body } else { none }
 }
 
 spec fn ends_a_line(contents: [u8]) -> Bool { contents.is_empty() or contents.last() == '\n' }

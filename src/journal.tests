@@ -8,7 +8,7 @@ fn about(domain: Str) -> Question { question("firms", "domain={domain}") }
 
 // Records a question about each domain in a line of its own, along with the previous one's answer.
 fn ask(domains: [Str]) {
-  var (journal, book) = open("journal", 100)
+  var (journal, book) = open("journal", "journal.size", 100)
   var replies = List<Reply>()
   for domain in domains {
     ticket = book.charge(about(domain), 5) else panic("it's new")
@@ -17,7 +17,7 @@ fn ask(domains: [Str]) {
   }
 }
 
-fn reopened(budget: Cents = 100) -> Ledger { open("journal", budget).1 }
+fn reopened(budget: Cents = 100) -> Ledger { open("journal", "journal.size", budget).1 }
 
 test "the next run knows the answers, and still counts the question that got none" {
   ask(["a", "b"])
@@ -49,12 +49,15 @@ test "a budget below what has been spent is refused" {
 }
 
 test "a second run is kept out" {
-  _first = open("journal", 100)
+  _first = open("journal", "journal.size", 100)
   expect reopened() fails Unusable.in_use
 }
 
 test "a torn last line is dropped, and the next line follows the one before" {
-  ask(["a", "b"])
+  ask(["a"])
+  mark = copy Fs.files["journal.size"]
+  ask(["b"])
+  Fs.files["journal.size"] = mark  // The crash came before the mark was moved.
   var contents = copy Fs.files["journal"]
   at = contents.size - each(1, 2, 50)
   if each(true, false) { contents.truncate(at) } else { contents[at] = 0 }
@@ -79,6 +82,7 @@ test "damage before the last line is refused, and left as it is" (position: u8, 
   first_line = Fs.files["journal"].find('\n') else panic("there are three lines")
   Fs.files["journal"][Int(position) % (first_line + 1)] ^= max(flip, 1)
   before = copy Fs.files["journal"]
+  if each(false, true) { io.remove("journal.size") }
   expect reopened() fails Unusable.damaged(1)
   expect Fs.files["journal"] == before
 }
@@ -88,6 +92,7 @@ test "damage to any byte before the last line is refused, even to the break that
   whole = copy Fs.files["journal"]
   first_break = whole.find('\n') else panic("there are two lines")
   torn_off = each(0, 1, 50)  // The last line may be torn too.
+  if each(false, true) { io.remove("journal.size") }
   for at in 0..=first_break {
     var damaged = copy whole[..whole.size - torn_off]
     damaged[at] ^= 1
@@ -135,7 +140,21 @@ test "a line that's missing or repeated is refused" {
   ask(["a", "b"])
   lines = Fs.files["journal"].utf8_lossy().lines().map(line => "{line}\n")
   Fs.files["journal"] = copy each(lines[1], lines[0] + lines[0]).bytes
+  if each(false, true) { io.remove("journal.size") }
   expect reopened() fails Unusable.damaged(_)
+}
+
+test "a mark that's missing or torn doesn't stop a run, which makes a new one" {
+  ask(["a", "b"])
+  match each(0..3) {
+    0 => io.remove("journal.size")  // As in a folder that an earlier version wrote.
+    1 => Fs.files["journal.size"].insert(prefix_size, '9')
+    else => Fs.files["journal.size"] = List.filled(100, u8('9'))
+  }
+
+  expect reopened().spent == 10
+  _ = Fs.files["journal"].pop()
+  expect reopened() fails Unusable.damaged(2)
 }
 
 test "any batch reads back" (batch: Batch) {

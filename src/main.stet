@@ -48,6 +48,7 @@ Options is cli.Cli {
 const finished_name = "finished.csv"
 const unfinished_name = "unfinished.csv"
 const journal_name = "leads.journal"
+const mark_name = "leads.journal.size"
 
 const incomplete_notice = "These results are incomplete. Run leads again.\r\n"
 
@@ -86,7 +87,7 @@ fn read_sheet(file: Path, settings: Config) -> Sheet {
 fn prepare_folder(options: Options) {
   out = options.out.path()
   io.make_folders(out)
-  for name in [finished_name, unfinished_name, journal_name] {
+  for name in [finished_name, unfinished_name, journal_name, mark_name] {
     output: Path = "{out}/{name}"
     if io.is_same_file(output, options.leads.path())
         or io.is_same_file(output, options.helpers.path()) {
@@ -97,7 +98,7 @@ fn prepare_folder(options: Options) {
 
 fn open_journal(out: Path, budget: Cents) -> (Journal, Ledger) {
   path = journal_file(out)
-  journal.open(path, budget) catch e {
+  journal.open(path, "{out}/{mark_name}", budget) catch e {
     match e {
       journal.Unusable(cause) => fail Refused { reason: "{path.display()}: {cause}" }
       io.Error(cause) => fail Refused { reason: "{cause}" }
@@ -135,7 +136,7 @@ fn fill_in(options: Options) -> u8 {
   // The work is done once. It starts from the journal's ledger, under the budget that was given.
   claim runner.run.calls.size <= 1
   claim before runner.run(work, _, log, _) {
-    journal.open.calls.size == 1 and any journal.open(path, _) returned opened {
+    journal.open.calls.size == 1 and any journal.open(path, _, _) returned opened {
       path == journal_file(options.out.path())
         and identical(work.book, opened.1)
         and work.book.budget == options.budget

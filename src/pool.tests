@@ -70,6 +70,13 @@ test "a late answer is dropped, and its worker is replaced" {
   expect pool.outcomes() == [answer("size=20")] and Exec.calls.size == 2
 }
 
+test "a helper doesn't run out of time while the program is paused with its question unsent" {
+  var pool = pool_that([:sleep(1s), :stdout("{reply(1, 10)}\n")])
+  pool.send("a")
+  _ = tasks.sleep(1m)
+  expect pool.outcomes() == [answer("size=10")]
+}
+
 test "copies work at the same time" {
   sim.set_max_delay(0ms)
   var pool = pool_that([:sleep(10s)], copies: 3)

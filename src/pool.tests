@@ -77,6 +77,35 @@ test "a helper doesn't run out of time while the program is paused with its ques
   expect pool.outcomes() == [answer("size=10")]
 }
 
+// For how many seconds the program is held up in one round.
+data Pause { before_waiting: u8, after_waiting: u8 }
+type Pauses = List<Pause> where it.size <= 5
+
+test "wherever the program is paused, only a helper that's really late is timed out" (
+  pauses: Pauses,
+  is_prompt: Bool,
+) {
+  sim.set_max_delay(0ms)
+  line = "{reply(1, 10)}\n"
+  delay = if is_prompt { 5s } else { 24h }
+  var pool = pool_that([:sleep(1s), :stdout(line[..5]), :sleep(delay), :stdout(line[5..])])
+  began = Clock.monotonic()
+  pool.send("a")
+
+  var found = List<Outcome>(), paused = 0s
+  for pause in pauses {
+    if not pool.is_busy() { break }
+    _ = tasks.sleep(1s * Int(pause.before_waiting))
+    pool.wait()
+    _ = tasks.sleep(1s * Int(pause.after_waiting))
+    for one in pool.take_replies() { found.push(one.outcome) }
+    paused += 1s * (Int(pause.before_waiting) + Int(pause.after_waiting))
+  }
+
+  expect found + pool.outcomes() == [if is_prompt { answer("size=10") } else { Outcome.timed_out }]
+  expect is_prompt or 30s <= Clock.monotonic() - began <= 31s + paused
+}
+
 test "copies work at the same time" {
   sim.set_max_delay(0ms)
   var pool = pool_that([:sleep(10s)], copies: 3)

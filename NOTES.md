@@ -49,6 +49,7 @@ Helpers
 - A helper that can't be started stops the run before anything is spent.
 - A copy that times out or prints too long a line is stopped, with all that it started. One that has
   ended is started again when it's next needed.
+- A pause of this program, as by Ctrl-Z, uses up at most a tenth of a helper's timeout.
 - A line without the current question's id is ignored. One with the id and no `fields` object counts
   as no answer. A helper's standard error is passed through.
 - After five questions in a row with no answer, or a failed restart, a helper is out of service for

@@ -6,6 +6,7 @@ import streams { LineReader }
 import system
 import tasks
 import ./config { Helper }
+import ./countdowns { Countdown }
 import ./desk { Order }
 import ./leads { Question }
 import ./ledger { Outcome, Reply }
@@ -23,7 +24,7 @@ pub CannotStart is Shown {
   fn text(self) -> LogLine { "can't start the helper {@helper}: {@reason}" }
 }
 
-data Asked { id: Int, question: Question, deadline: MonotonicTime }
+data Asked { id: Int, question: Question, time: Countdown }
 type State = down | idle | reserved | asking(Asked) | stopping
 
 type Worker {
@@ -45,7 +46,11 @@ pub type Pool {
   // Only `ask` gives a worker a question or an id.
   claim every method except [ask] {
     @last_id == (old self).last_id and every at, worker in @workers {
-      worker.state is not :asking(_) or worker.state == (old self).workers.get(at)?.state
+      if worker.state is :asking(asked) {
+        (old self).workers.get(at)?.state is some(:asking(earlier))
+          and asked.id == earlier.id
+          and asked.question == earlier.question
+      }
     }
   }
   // Only `conclude` makes a reply.
@@ -164,10 +169,10 @@ pub fn Pool.ask(edit self, take order: Order) {
   at = @find_worker(order.helper, :reserved) else panic("each order has a reserved worker")
   question = order.ticket.question
   @last_id += 1
-  deadline = Clock.monotonic() + @helpers[order.helper].timeout
-  @workers[at].state = :asking(Asked { id: @last_id, question, deadline })
+  time = Countdown.new(@helpers[order.helper].timeout, Clock.monotonic())
+  @workers[at].state = :asking(Asked { id: @last_id, question, time })
 
-  // If the worker no longer takes input, its exit or the deadline settles the question.
+  // If the worker no longer takes input, its exit or the timeout settles the question.
   _ = @processes.send(at, protocol.question_line(@last_id, question))
 }
 
@@ -176,12 +181,12 @@ pub fn Pool.is_busy(self) -> Bool {
   @workers.any(worker => worker.state is :asking(_) | :stopping)
 }
 
-// Waits until a worker prints, exits or runs out of time. Canceling this loses nothing.
+// Waits until a worker prints or exits, or its time needs counting. Canceling this loses nothing.
 pub fn Pool.wait(edit self) {
   var time = forever
   now = Clock.monotonic()
   for worker in @workers {
-    if worker.state is :asking(asked) { time = min(time, max(asked.deadline - now, 0s)) }
+    if worker.state is :asking(asked) { time = min(time, asked.time.until_update(now)) }
   }
 
   tasks.limit_waits(time, () => @processes.wait())
@@ -226,7 +231,10 @@ pub fn Pool.take_replies(edit self) -> List<Reply> {
   // The output comes first, so that an answer isn't lost because this program was slow to read it.
   now = Clock.monotonic()
   for at in 0..@workers.size {
-    if @workers[at].state is :asking(asked) and asked.deadline <= now { @give_up(at, :timed_out) }
+    if edit @workers[at].state is :asking(asked) {
+      asked.time.update(now)
+      if asked.time.is_over() { @give_up(at, :timed_out) }
+    }
   }
 
   replace(edit @replies, [])

@@ -29,6 +29,14 @@ grep -q '^own,3,team,team' out/finished.csv
 grep -q "^slow,.*firms didn't answer in time" out/unfinished.csv
 if kill -0 "$(cat sleeper)" 2> /dev/null; then echo "the helper's child outlived it"; exit 1; fi
 
+# The program starts, but it can't find the helper's script.
+sed 's|"./firms"|"sh", "./frims"|' helpers.json > misspelled.json
+status=0
+"$PROGRAM" leads.csv --helpers misspelled.json --budget 100 --out typo 2> errors || status=$?
+test $status = 2
+grep -q "can't start the helper firms" errors
+test ! -s typo/leads.journal
+
 rm firms
 status=0
 "$PROGRAM" leads.csv --helpers helpers.json --budget 100 --out other 2> errors || status=$?

@@ -162,6 +162,30 @@ test "a helper that can't be restarted is taken out of service before it's paid"
   expect not pool.reserve(0) and pool.in_service == [false]
 }
 
+fn refused_helper(helpers: [Helper]) -> Text? {
+  _ = Pool.start(helpers) catch refusal { return refusal.helper }
+  none
+}
+
+type Promptly = u8 where it <= 250
+
+test "there's no pool if any copy of any helper ends as it starts" (
+  is_first: Bool,
+  earlier_copies: u8,
+  after_ms: Promptly,
+  last_words: Text,
+) {
+  sim.set_max_delay(0ms)
+  sound = Script { steps: [:stdout("ready\n"), :read_to_end] }
+  for name in ["whois", "firms"] { Exec.register(name, sound) }
+  broken = if is_first { "whois" } else { "firms" }
+  for _ in 0..Int(earlier_copies) % 3 { Exec.register_once(broken, sound) }
+  Exec.register_once(broken, Script { steps: [:sleep(1ms * Int(after_ms)), :stdout(last_words)] })
+
+  helpers = ["whois", "firms"].map(name => Helper { ..helper(name, "a", "b", 1), copies: 3 })
+  expect refused_helper(helpers) == broken
+}
+
 test "a missing program is found out at the start" {
   expect Pool.start([helper("nowhere", "a", "b", 1)]) fails CannotStart { helper: "nowhere", .. }
 }

@@ -46,7 +46,8 @@ Values
   different runs.
 
 Helpers
-- A helper that can't be started stops the run before anything is spent.
+- A helper that can't be started, or that ends within 0.3 seconds of the start, stops the run before
+  anything is spent.
 - A copy that times out or prints too long a line is stopped, with all that it started. One that has
   ended is started again when it's next needed.
 - A pause of this program, as by Ctrl-Z, uses up at most a tenth of a helper's timeout.

@@ -15,6 +15,9 @@ import ./protocol
 // A helper that's broken would otherwise be paid for a question about every lead.
 const max_failures_in_a_row = 5
 
+// Long enough for an interpreter to find that its script is missing. Every run waits this long.
+const start_up_watch = 300ms
+
 // How long a worker has to exit, after its input is closed and again after SIGTERM.
 const grace = 2s
 
@@ -90,7 +93,23 @@ pub fn Pool.start(helpers: [Helper]) -> Pool {
     }
   }
 
+  pool.watch_start_up()
   pool
+}
+
+// Fails if a worker ends straight away. Its questions would be paid for, and never asked again.
+fn Pool.watch_start_up(edit self) {
+  tasks.limit_waits(
+    start_up_watch,
+    () => while not tasks.is_canceled() {
+      @processes.wait()
+      _ = @take_replies()  // There are none, as nothing has been asked.
+    },
+  )
+
+  if @workers.first_where(worker => worker.state is not :idle) is some(ended) {
+    fail CannotStart { helper: @helpers[ended.helper].name, reason: "it ended straight away" }
+  }
 }
 
 fn Pool.start_worker(edit self, at: Size) {

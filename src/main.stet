@@ -3,6 +3,7 @@
 // Fills in the missing fields of the leads in a CSV file, by asking paid helpers.
 import children
 import cli
+import exec
 import io
 import sockets
 import ./config { Cents, Config }
@@ -25,7 +26,18 @@ claim never uses Pool.ask except [runner.record_and_send]
 claim never uses children.Children.send except [Pool.ask]
 claim never uses children.Children.add except [Pool.start_worker]
 
-// And these cover every way to change the open journal.
+// Outside `journal.open` and `Journal.record`, nothing changes the journal.
+claim never uses files except [
+  io.read,
+  io.read_text,
+  io.is_same_file,
+  io.make_folders,
+  journal.open,
+  Journal.record,
+  publish,
+  exec.start,  // A helper has the user's rights, so nothing is claimed about what it does.
+]
+
 claim never uses io.Appender.add except [Journal.record]
 claim never uses io.Appender.cut_to except [journal.open]
 
@@ -107,6 +119,8 @@ fn open_journal(out: Path, budget: Cents) -> (Journal, Ledger) {
 }
 
 fn publish(out: Path, found: Results, book: Ledger) {
+  claim never uses files except [io.save]
+
   // Each file ends up with its own text.
   claim before io.save(path, text, _) {
     path == unfinished_file(out) or (path == finished_file(out) and text == found.finished)

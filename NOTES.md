@@ -9,7 +9,14 @@ The spec leaves these open. Each has the answer that the program gives today.
 - **How long do the budget and "never twice" last?** For as long as the output folder does, over any
   number of runs. `--budget` is the folder's total, and a new folder starts afresh.
 - **Is an unanswered question ever tried again?** No, even if a crash meant that it never reached
-  its helper. It stays charged, and the lead goes another way.
+  its helper. It stays charged, and the lead goes another way. That includes a question sent to a
+  helper that was just ending: one that exits after each answer loses every other question, and a
+  slow starter with a bad key loses five or more. Asking those again would risk asking twice, unless
+  helpers had to say when they're ready.
+- **Should an answer's unlisted fields be kept?** Only the fields in `supplies` are, so the journal
+  holds nothing that the team didn't ask for. But if a field is added to `supplies` later, old answers
+  lack it and can't be asked for again, and the reason says that the helper "found no" such field
+  even if it sent one. Keeping every field would mend that, with a larger journal.
 - **Is a partly filled lead worth paying for?** No. Money goes only to a lead that has a route to
   all of its wanted fields, at a price that the budget still covers.
 

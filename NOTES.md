@@ -1,24 +1,7 @@
 # Notes
 
 ## Open questions
-The spec leaves these open. Each has the answer that the program gives today.
-
-- **What is "the same question"?** The same helper, by name, and the same values of its required
-  fields, whichever lead they came from. So two leads at one company share one question and its
-  answer. Space around a value is ignored, but case isn't: `Acme.com` and `acme.com` are two questions.
-- **How long do the budget and "never twice" last?** For as long as the output folder does, over any
-  number of runs. `--budget` is the folder's total, and a new folder starts afresh.
-- **Is an unanswered question ever tried again?** No, even if a crash meant that it never reached
-  its helper. It stays charged, and the lead goes another way. That includes a question sent to a
-  helper that was just ending: one that exits after each answer loses every other question, and a
-  slow starter with a bad key loses five or more. Asking those again would risk asking twice, unless
-  helpers had to say when they're ready.
-- **Should an answer's unlisted fields be kept?** Only the fields in `supplies` are, so the journal
-  holds nothing that the team didn't ask for. But if a field is added to `supplies` later, old answers
-  lack it and can't be asked for again, and the reason says that the helper "found no" such field
-  even if it sent one. Keeping every field would mend that, with a larger journal.
-- **Is a partly filled lead worth paying for?** No. Money goes only to a lead that has a route to
-  all of its wanted fields, at a price that the budget still covers.
+None.
 
 ## Rules that must always hold
 1. No helper is asked about a lead that lacks the fields that the helper requires.
@@ -30,6 +13,14 @@ The spec leaves these open. Each has the answer that the program gives today.
 
 ## Other rules
 Money and routes
+- "The same question" is the same helper, by name, and the same values of its required fields,
+  whichever lead they came from. So two leads at one company share one question and its answer. Space
+  around a value is ignored, but case isn't: `Acme.com` and `acme.com` are two questions.
+- The budget and "never twice" last as long as the output folder does. A new folder starts afresh.
+- A charged question is never tried again or refunded, even if a crash meant that it never reached
+  its helper. The lead goes another way.
+- Money goes only to a lead that has a route to all of its wanted fields, at a price that the budget
+  still covers.
 - A route is the cheapest if every helper on it answers. How often a helper misses isn't considered.
 - Of a route's steps that are ready, the cheapest goes first. A lead has one question out at a time.
 - Earlier leads in the file get the money first: a lead only spends what the open ones before it

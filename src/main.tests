@@ -389,3 +389,24 @@ test "the six rules hold for any leads, over runs that are killed" (
     }
   })
 }
+
+// A helpers file with just firms, whose fields are the wanted ones.
+fn firms_supplying(fields: List<Text>) -> Text {
+  names = json.encode(fields)
+  """
+    \{"wanted": {names}, "helpers": [
+      \{"name": "firms", "command": ["firms"], "requires": ["domain"], "supplies": {names}, "cents": 5}
+    ]}
+    """
+}
+
+test "a field that's added to supplies comes from the answer that was paid for" {
+  with_leads("domain\nacme\n", () => {
+    write_file("helpers.json", firms_supplying(["size"]))
+    expect run_command(command(100)).exit_code == 0 and rows("finished") == ["acme,4,team,firms"]
+
+    write_file("helpers.json", firms_supplying(["size", "region"]))
+    expect run_command(command(100)).stdout.starts_with("1 finished, 0 unfinished\n5c")
+    expect rows("finished") == ["acme,4,firmsland,team,firms,firms"] and Vendors.bill() == 5
+  })
+}

@@ -410,3 +410,56 @@ test "a field that's added to supplies comes from the answer that was paid for" 
     expect rows("finished") == ["acme,4,firmsland,team,firms,firms"] and Vendors.bill() == 5
   })
 }
+
+type SomeFields = [Bool; 3] where it.has(true)
+
+fn chosen_fields(choice: [Bool]) -> List<Text> {
+  var fields = List<Text>()
+  for at, field in ["size", "industry", "region"] {
+    if choice[at] { fields.push(field) }
+  }
+
+  fields
+}
+
+fn play_sending(name: Str, fields: List<Text>) -> u8 {
+  io.each_stdin_line(line => {
+    asked = json.parse(line)
+    Vendors.receive(name, asked.at("fields").at("domain").text())
+    answer = json.encode(Map.of(fields, field => (field, "its {field}")))
+    io.write_stdout("\{\"id\":{asked.at("id").int()},\"fields\":{answer}}\n")
+  }) catch _ {
+    return 1
+  }
+
+  0
+}
+
+test "a run shows just what was sent of the fields that it lists, whatever earlier runs listed" (
+  is_sent: [Bool; 3],
+  runs: [SomeFields; 3],
+) {
+  set_time_limit(120s)
+  sent = chosen_fields(is_sent)
+  files: [(Str, [u8])] = [("leads.csv", "domain\nacme\n")]
+  scenarios.run(
+    main,
+    autostart: false,
+    files: files,
+    other_programs: x => play_sending(x, sent),
+    () => {
+      for is_listed in runs {
+        listed = chosen_fields(is_listed)
+        write_file("helpers.json", firms_supplying(listed))
+        expect run_command(command(100)).exit_code == 0 and Vendors.bill() == 5
+
+        found = listed.filter(field => sent.has(field))
+        values = listed.map(field => if found.has(field) { "its {field}" } else { "" })
+        sources = listed.map(field => if found.has(field) { "firms" } else { "" })
+        row = rows(if found == listed { "finished" } else { "unfinished" })[0]
+        expect row.starts_with("acme,{values.join(",")},team,{sources.join(",")}")
+        expect row.contains("firms found nothing") == found.is_empty()
+      }
+    },
+  )
+}

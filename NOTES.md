@@ -35,8 +35,8 @@ Values
   field, a heading that the results need, or a row of the wrong length stops the run before it begins.
 - An empty line in the leads file isn't a lead, but a row of blank cells is.
 - Where helpers disagree, the answer that came first stands.
-- An answer's strings and numbers are values, without the space around them. Blanks, other JSON
-  values and fields that aren't in `supplies` are ignored.
+- An answer's strings and numbers are values, without the space around them. Blanks and other JSON
+  values are ignored. A helper "found nothing" if its answer has no field in this run's `supplies`.
 - In the results, a looked-up value that a spreadsheet would run as a formula gets a `'` in front.
   The team's values never do, though a cell with only spaces comes out empty.
 - While the results are being replaced, unfinished.csv has just the line "These results are

@@ -4,7 +4,7 @@ import ./config { Cents }
 import ./leads { Question }
 
 pub type Outcome =
-  | answered(Map<Text, Text>)  // The fields that the helper gave. A miss has none.
+  | answered(Map<Text, Text>)  // All that the helper gave, whether or not it's in `supplies`.
   | timed_out
   | helper_ended
   | bad_answer

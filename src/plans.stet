@@ -32,8 +32,8 @@ fn has_use_for(lead: Lead, helper: Helper) -> Bool {
   helper.supplies.any(field => not lead.has(field))
 }
 
-// Each value is as it was in `earlier`, or else names the helper that gave it. That helper gave it
-// for that field, in the ledger's answer to a question about this lead's own values.
+// Each value is as it was in `earlier`, or else names the helper that gave it. That helper lists
+// the field, and gave the value for it in the ledger's answer to a question about this lead.
 pub spec fn has_true_sources(lead: Lead, earlier: Lead, config: Config, book: Ledger) -> Bool {
   opaque
   every field, value in lead.values {
@@ -44,7 +44,7 @@ pub spec fn has_true_sources(lead: Lead, earlier: Lead, config: Config, book: Le
 spec fn was_looked_up(lead: Lead, field: Text, value: Value, config: Config, book: Ledger) -> Bool {
   opaque
   any helper in config.helpers {
-    value.source == :helper(helper.name) and any question: Question {
+    value.source == :helper(helper.name) and helper.can_supply(field) and any question: Question {
       lead.is_subject_of(question, helper) and book.has_answer(question, field, value.text)
     }
   }

@@ -229,7 +229,7 @@ pub fn Pool.take_replies(edit self) -> List<Reply> {
     outcome is not :answered(_)
       or (pool.workers.get(at) is some(worker)
         and worker.state is :asking(asked)
-        and last protocol.read_reply(line, id, _) returned some(read)
+        and last protocol.read_reply(line, id) returned some(read)
         and line == worker.lines.line()
         and id == asked.id
         and identical(read, outcome))
@@ -274,7 +274,7 @@ fn Pool.read_line(edit self, at: Size) {
   edit worker = @workers[at]
   helper = @helpers[worker.helper]
   if worker.state is :asking(asked)
-      and protocol.read_reply(worker.lines.line(), asked.id, helper) is some(outcome) {
+      and protocol.read_reply(worker.lines.line(), asked.id) is some(outcome) {
     @conclude(at, outcome)
   } else if not worker.has_strayed {
     worker.has_strayed = true

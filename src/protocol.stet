@@ -4,7 +4,6 @@
 //     {"id":7,"fields":{"size":250,"region":"EU"}}
 import json { Json }
 import unicode
-import ./config { Helper }
 import ./leads { Question }
 import ./ledger { Outcome }
 
@@ -28,31 +27,51 @@ pub spec fn asks(line: [u8], id: Int, question: Question) -> Bool {
   }
 }
 
-// Returns none if the line isn't a reply to the question with this id.
-pub fn read_reply(line: [u8], id: Int, helper: Helper) -> Outcome? {
+// Returns none if the line isn't a reply to the question with this id. An answer has all of the
+// line's values, since a later run may list fields that this one doesn't.
+pub fn read_reply(line: [u8], id: Int) -> Outcome? {
   claim if result is not none {
     json.parse(line) returns reply and reply.at("id").as_int() == id
   }
 
-  // Each value is what the line has for that field.
+  // Each value is what the line has for that field, and none of the line's values is left out.
   claim if result is some(:answered(found)) {
-    json.parse(line) returns reply and every field, text in found {
-      reply.at("fields").at(field).value() is :text(given) | :number(given)
-        and text == unicode.trim(given)
-    }
+    json.parse(line) returns reply
+      and reply.at("fields").value() is :object(members)
+      and are_values_of(found, members.list())
   }
 
   reply = json.parse(line) catch _ { return none }
   if reply.at("id").as_int() != id { return none }
-  if reply.at("fields").as_object() is none { return :bad_answer }
+  :object(members) = reply.at("fields").value() else return :bad_answer
+  :answered(values_of(members.list()))
+}
+
+spec fn are_values_of(found: Map<Text, Text>, members: [json.Member]) -> Bool {
+  (every field, text in found {
+    any member in members {
+      member.name == field
+        and member.value.value() is :text(given) | :number(given)
+        and text == unicode.trim(given)
+    }
+  })
+    and every member in members {
+      if member.value.value() is :text(given) | :number(given) {
+        unicode.trim(given).is_empty() or found.has(member.name)
+      }
+    }
+}
+
+fn values_of(members: [json.Member]) -> Map<Text, Text> {
+  claim are_values_of(result, members)
 
   var fields = Map<Text, Text>()
-  for field in helper.supplies {
-    text = text_of(reply.at("fields").at(field)) else continue
-    if not unicode.trim(text).is_empty() { fields[field] = unicode.trim(text) }
+  for member in members {
+    text = text_of(member.value) else continue
+    if not unicode.trim(text).is_empty() { fields[member.name] = unicode.trim(text) }
   }
 
-  :answered(fields)
+  fields
 }
 
 // A number keeps the digits that it was written with. Anything else but a string is no value.

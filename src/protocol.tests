@@ -1,8 +1,6 @@
-import ./samples { answer, helper, question }
+import ./samples { answer, question }
 
-fn read(line: Str) -> Outcome? {
-  read_reply(line, 7, helper("firms", "domain", "size region", 1))
-}
+fn read(line: Str) -> Outcome? { read_reply(line, 7) }
 
 test "a question is one line of JSON" {
   expect question_line(7, question("firms", "a=1 b=2"))
@@ -23,9 +21,14 @@ test "strings and numbers are values" {
   expect read(`{"id":7,"fields":{"size":1.50,"region":" EU "}}`) == answer("size=1.50 region=EU")
 }
 
-test "an answer with nothing that the helper supplies is a miss" {
-  fields = each(`{}`, `{"size":null,"region":" "}`, `{"size":[1],"region":true}`, `{"phone":"1"}`)
+test "an answer with no value is a miss" {
+  fields = each(`{}`, `{"size":null,"region":" "}`, `{"size":[1],"region":true}`)
   expect read("\{\"id\":7,\"fields\":{fields}}") == answer("")
+}
+
+test "every value is kept, whatever its field is called" (sent: Map<Text, leads.Filled>) {
+  kept = Map.of_pairs(sent.map((field, text) => (Text(field), Text(unicode.trim(text)))))
+  expect read("\{\"id\":7,\"fields\":{json.encode(sent)}}") == :answered(kept)
 }
 
 test "a reply with no fields is unusable" {

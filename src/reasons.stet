@@ -44,7 +44,7 @@ fn why_no_route(lead: Lead, config: Config, book: Ledger, in_service: [Bool]) ->
       lacking = helper.requires.filter(required => not reachable.has(required))
       for required in lacking { blocked.push_back(required) }
       obstacle = if outcome_for(lead, helper, book) is some(outcome) {
-        describe(outcome, field)
+        describe(outcome, helper, field)
       } else if in_service[at] {
         "needs {lacking.join(" and ")}"
       } else {
@@ -63,9 +63,10 @@ fn outcome_for(lead: Lead, helper: Helper, book: Ledger) -> Outcome? {
   entry.settled?.outcome
 }
 
-fn describe(outcome: Outcome, field: Str) -> Text {
+fn describe(outcome: Outcome, helper: Helper, field: Str) -> Text {
   match outcome {
-    :answered(fields) => if fields.is_empty() { "found nothing" } else { "found no {field}" }
+    :answered(fields) if helper.supplies.any(listed => fields.has(listed)) => "found no {field}"
+    :answered(_) => "found nothing"
     :timed_out => "didn't answer in time"
     :helper_ended => "quit without answering"
     :bad_answer => "gave an unusable answer"

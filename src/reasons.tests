@@ -20,6 +20,12 @@ test "a lead with too little to go on is told what each helper needs" {
       + "no helper supplies email"
 }
 
+test "an answer with nothing that the helper supplies is a miss" {
+  var book = Ledger.new(100)
+  enter(edit book, "firms", "domain=x", answer(each("", "phone=1")))
+  expect reason("domain=x", book)?.contains("firms found nothing") == true
+}
+
 test "each helper that failed a lead is named" {
   var book = Ledger.new(100)
   enter(edit book, "whois", "email=a", answer("domain=x"))

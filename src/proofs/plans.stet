@@ -27,7 +27,9 @@ proof fn learning_is_true(
   require is_answer_for(asker, at, fields, config, book), lead.keeps(asker)
   require every field, value in lead.values {
     earlier.values.get(field) == value
-      or (fields.get(field) == value.text and value.source == :helper(config.helpers[at].name))
+      or (config.helpers[at].can_supply(field)
+        and fields.get(field) == value.text
+        and value.source == :helper(config.helpers[at].name))
   }
 
   claim has_true_sources(lead, earlier, config, book)

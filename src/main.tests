@@ -463,3 +463,11 @@ test "a run shows just what was sent of the fields that it lists, whatever earli
     },
   )
 }
+
+test "a spreadsheet's export with blank headings is filled in" {
+  with_leads("domain,size,,\nacme,,call back,\n", () => {
+    expect run_command(command(100))
+      == CommandResult { stdout: "1 finished, 0 unfinished\n5c of 100c spent on 1 question\n" }
+    expect rows("finished") == ["acme,4,call back,,firmsland,team,firms,firms"]
+  })
+}

@@ -1,3 +1,4 @@
+import unicode
 import ./ledger { Ledger }
 import ./samples { answer, enter, helper, three_helpers }
 
@@ -50,4 +51,48 @@ test "a column with a blank heading stays in its place in both files, and has no
   expect results.unfinished.starts_with(
     "{headings},why unfinished\r\n,,40,met at the fair,x,,,,team,,,\"no route"
   )
+}
+
+table Blank | heading: Str {
+  empty     | ""
+  space     | " "
+  wide      | "\t\u{a0}"
+}
+
+// Unless its heading is blank, it's a field that no helper knows.
+data SampleColumn { blank: Blank?, cell: Text }
+
+test "every cell comes out in its own column, with or without a heading" (
+  sample: List<SampleColumn>,
+  size_at: u8,
+) {
+  var headings = List<Text>()
+  for at, column in sample { headings.push(column.blank?.heading else "f{at}") }
+
+  // Only the first lead has the size that's wanted.
+  var first = sample.map(column => column.cell), second = sample.map(column => column.cell)
+  place = Int(size_at) % (sample.size + 1)
+  headings.insert(place, "size")
+  first.insert(place, "=1")
+  second.insert(place, " ")
+
+  var writer = csv.Writer.for_programs(',')
+  for cells in [headings, first, second] { writer.write_row(cells) }
+  results = results_for(writer.take_text(), Ledger.new(0), Config { wanted: ["size"], helpers: [] })
+  expect csv.rows(results.finished, ',') == table_for(headings, first)
+  without_reasons = csv.rows(results.unfinished, ',').map(cells => copy cells[..cells.size - 1])
+  expect without_reasons == table_for(headings, second)
+}
+
+// What the results should be for one row in which nothing was looked up.
+fn table_for(headings: [Text], entered: [Text]) -> List<List<Text>> {
+  var top = copy headings
+  var cells = entered.map(cell => if unicode.trim(cell).is_empty() { Text("") } else { cell })
+  for at, heading in headings {
+    if unicode.trim(heading).is_empty() { continue }
+    top.push("source of {heading}")
+    cells.push(if cells[at].is_empty() { "" } else { "team" })
+  }
+
+  [top, cells]
 }

@@ -7,7 +7,8 @@ None.
 1. No helper is asked about a lead that lacks the fields that the helper requires.
 2. No helper is asked the same question twice, even after a crash.
 3. We never spend more than the budget, counting the questions that got no answer.
-4. A lookup never overwrites a value that we entered.
+4. A lookup never overwrites a value that we entered. Each comes out unchanged in its own column,
+   with or without a heading.
 5. Every lead comes out exactly once: finished, with the true source of each field, or with a reason.
 6. A lead never gets an answer that was meant for another question.
 

@@ -15,15 +15,19 @@ pub data Question { helper: Text, fields: List<(Text, Text)> }
 
 pub Question is Json
 
-pub type Lead { pub readonly values: Map<Text, Value> = Map() }
-  // A field that has a value keeps it, along with its source.
+// The cells in columns that have no heading, by the column's position. They aren't fields.
+pub type Notes = Map<Size, Filled>
+
+pub type Lead { pub readonly values: Map<Text, Value> = Map(), pub readonly notes: Notes }
+  // A field that has a value keeps it, along with its source, and the notes never change.
   claim every method { @keeps(old self) }
 
 pub spec fn Lead.keeps(self, earlier: Lead) -> Bool {
-  every field, value in earlier.values { @values.get(field) == value }
+  identical(@notes, earlier.notes)
+    and every field, value in earlier.values { @values.get(field) == value }
 }
 
-pub fn Lead.new() -> Lead { Lead {} }
+pub fn Lead.new(take notes: Notes = Map()) -> Lead { Lead { notes } }
 
 pub fn Lead.has(self, field: Str) -> Bool { @values.has(field) }
 

@@ -14,7 +14,9 @@ pub fn of(work: Desk, columns: [Column], in_service: [Bool]) -> Results {
   claim result.finished_count + result.unfinished_count == work.leads.size
   claim result.is_report_on(work.leads, work.planner.config, columns)
 
-  headings = columns.map(column => column.heading) + columns.map(column => column.source_heading())
+  fields = columns.filter_map(column => column.field)
+  headings =
+    columns.map(column => column.heading) + fields.map(field => sheets.source_heading(field))
   var finished = Table.new(headings), unfinished = Table.new(headings + [sheets.reason_heading])
   var planner = copy work.planner
   for at, lead in work.leads {
@@ -35,9 +37,9 @@ pub fn of(work: Desk, columns: [Column], in_service: [Bool]) -> Results {
     )
 
     if reasons.why_unfinished(edit planner, lead, work.book, in_service) is some(reason) {
-      unfinished.add(row(lead, columns) + [reason])
+      unfinished.add(row(lead, columns, fields) + [reason])
     } else {
-      finished.add(row(lead, columns))
+      finished.add(row(lead, columns, fields))
     }
   }
 
@@ -67,39 +69,55 @@ spec fn is_complete(lead: Lead, settings: Config) -> Bool {
 
 // The table has the headings, and then one row for each lead, in order.
 spec fn lists(table: [[[u8]]], leads: [Lead], columns: [Column], has_reasons: Bool) -> Bool {
-  width = 2 * columns.size + Int(has_reasons)
+  fields = columns.filter_map(column => column.field)
+  width = columns.size + fields.size + Int(has_reasons)
   table.size == leads.size + 1
     and (every cells in table { cells.size == width })
-    and (every at, column in columns {
-      table[0][at] == column.heading and table[0][columns.size + at] == "source of " + column.field
-    })
+    and (every at, column in columns { table[0][at] == column.heading })
+    and (every at, field in fields { table[0][columns.size + at] == "source of " + field })
     and every at, lead in leads {
-      shows(table[at + 1], lead, columns)
+      shows(table[at + 1], lead, columns, fields)
         and not (has_reasons and table[at + 1][width - 1].is_empty())
     }
 }
 
-// The row has the lead's values and then their sources. What the team entered is shown exactly, and
-// so is what a helper gave, apart from the marks that keep it from being run as a formula.
-spec fn shows(cells: [[u8]], lead: Lead, columns: [Column]) -> Bool {
-  cells.size >= 2 * columns.size and every at, column in columns {
-    (shown, source) = (cells[at], cells[columns.size + at])
-    if lead.values.get(column.field) is some(value) {
-      match value.source {
-        :team => shown == value.text and source == "team"
-        :helper(name) => csv.reads_back_as(shown, value.text, true) and source == name
+// The row has a cell for each column, and then the source of each field. What the team entered is
+// shown exactly, and so is what a helper gave, apart from the marks that stop a formula.
+spec fn shows(cells: [[u8]], lead: Lead, columns: [Column], fields: [Text]) -> Bool {
+  cells.size >= columns.size + fields.size
+    and (every at, column in columns {
+      if column.field is some(field) {
+        shows_value(cells[at], lead.values.get(field))
+      } else {
+        cells[at] == (lead.notes.get(at) else "")
       }
-    } else {
-      shown.is_empty() and source.is_empty()
+    })
+    and every at, field in fields {
+      shows_source(cells[columns.size + at], lead.values.get(field))
     }
-  }
 }
 
-fn row(lead: Lead, columns: [Column]) -> List<Text> {
-  claim result.size == 2 * columns.size and shows(result, lead, columns)
+spec fn shows_value(cell: [u8], known: Value?) -> Bool {
+  value = known else return cell.is_empty()
+  if value.source is :team { cell == value.text } else { csv.reads_back_as(cell, value.text, true) }
+}
 
-  columns.map(column => value_cell(lead.values.get(column.field)))
-    + columns.map(column => source_cell(lead.values.get(column.field)))
+spec fn shows_source(cell: [u8], known: Value?) -> Bool {
+  value = known else return cell.is_empty()
+  if value.source is :helper(name) { cell == name } else { cell == "team" }
+}
+
+fn row(lead: Lead, columns: [Column], fields: [Text]) -> List<Text> {
+  claim result.size == columns.size + fields.size and shows(result, lead, columns, fields)
+
+  List.filled_by(columns.size, at => column_cell(lead, columns[at], at))
+    + fields.map(field => source_cell(lead.values.get(field)))
+}
+
+fn column_cell(lead: Lead, column: Column, at: Size) -> Text {
+  if column.field is some(field) { return value_cell(lead.values.get(field)) }
+  note = lead.notes.get(at) else return ""
+  note
 }
 
 fn value_cell(known: read Value?) -> Text {

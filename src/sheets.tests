@@ -16,8 +16,15 @@ test "a quoted cell is kept as it was entered" {
   expect sheet.leads[0].values["name"].text == " Acme, \"Inc\"\nUK"
 }
 
+test "a column with a blank heading is no field, even if it's the only one" {
+  sheet = parse(" \ncall back\n", three_helpers())
+  expect sheet.columns[0] == Column { heading: " ", field: none }
+  expect sheet.leads[0].values.is_empty() and sheet.leads[0].notes[0] == "call back"
+}
+
 test "headings that would be ambiguous are refused" {
   expect parse("size,SIZE\n", three_helpers()) fails BadHeading.repeated("size")
+  expect parse(",size, ,size\n", three_helpers()) fails BadHeading.repeated("size")
   expect parse("Source of size\n", three_helpers()) fails BadHeading.reserved("source of size")
   expect parse("why unfinished\n", three_helpers()) fails BadHeading.reserved("why unfinished")
   expect parse("", three_helpers()) fails BadHeading.none_at_all

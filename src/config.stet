@@ -27,6 +27,7 @@ pub data Helper {
   copies: Count = 1,  // Each copy is a process that has one question at a time.
   timeout: Timeout = 30s,
   max_line_bytes: Size = 1 << 20,  // So that a runaway helper can't use up the memory.
+  says_ready: Bool = false,        // Whether a copy says when it will take a question.
 }
 
 pub data Config { wanted: Fields = ["size", "industry", "region"], helpers: List<Helper> }

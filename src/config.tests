@@ -18,6 +18,12 @@ test "size, industry and region are wanted unless the file says otherwise" {
   expect parse(`{"wanted":["phone"],"helpers":[]}`).wanted == ["phone"]
 }
 
+test "a helper doesn't say when it's ready unless the file says so" {
+  expect not parse(file_of(whois)).helpers[0].says_ready
+  expect parse(file_of(whois.replace(":2", `:2,"says_ready":true`))).helpers[0].says_ready
+  expect refusal(":2", `:2,"says_ready":"yes"`).contains("says_ready")
+}
+
 test "a price is a whole number of cents" {
   expect refusal(":2", ":0") == "accepted"
   expect refusal(":2", ":-1").contains("can't be negative")

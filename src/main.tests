@@ -20,9 +20,9 @@ const helpers_file = """
   """
 
 // The helpers' own records. The rules are checked here as each question arrives.
-shared port Vendors = Accounts { receive, bill, questions }
+shared port Vendors = Accounts { receive, bill, questions, start_copy, copies_started }
 
-type Accounts { asked: List<Text> = [], cents: Int = 0 }
+type Accounts { asked: List<Text> = [], cents: Int = 0, starts: Size = 0 }
 
 fn Accounts.receive(edit self, name: Str, value: Str) {
   expect not value.is_blank()
@@ -37,6 +37,13 @@ fn Accounts.receive(edit self, name: Str, value: Str) {
 
 fn Accounts.bill(self) -> Int { @cents }
 fn Accounts.questions(self) -> List<Text> { @asked.sorted() }
+fn Accounts.copies_started(self) -> Size { @starts }
+
+// Returns how many were started before this one.
+fn Accounts.start_copy(edit self) -> Size {
+  @starts += 1
+  @starts - 1
+}
 
 with scenarios, Vendors = Accounts {}
 
@@ -391,11 +398,12 @@ test "the six rules hold for any leads, over runs that are killed" (
 }
 
 // A helpers file with just firms, whose fields are the wanted ones.
-fn firms_supplying(fields: List<Text>) -> Text {
+fn firms_supplying(fields: List<Text>, says_ready: Bool = false, copies: Int = 1) -> Text {
   names = json.encode(fields)
   """
     \{"wanted": {names}, "helpers": [
-      \{"name": "firms", "command": ["firms"], "requires": ["domain"], "supplies": {names}, "cents": 5}
+      \{"name": "firms", "command": ["firms"], "requires": ["domain"], "supplies": {names},
+       "cents": 5, "says_ready": {says_ready}, "copies": {copies}, "max_line_bytes": 1000}
     ]}
     """
 }
@@ -446,7 +454,7 @@ test "a run shows just what was sent of the fields that it lists, whatever earli
     main,
     autostart: false,
     files: files,
-    other_programs: x => play_sending(x, sent),
+    other_programs: name => play_sending(name, sent),
     () => {
       for is_listed in runs {
         listed = chosen_fields(is_listed)
@@ -469,5 +477,78 @@ test "a spreadsheet's export with blank headings is filled in" {
     expect run_command(command(100))
       == CommandResult { stdout: "1 finished, 0 unfinished\n5c of 100c spent on 1 question\n" }
     expect rows("finished") == ["acme,4,call back,,firmsland,team,firms,firms"]
+  })
+}
+
+// One process of a helper that says when it's ready. It answers so many questions, and then comes
+// to its end without saying so again. Each of its steps takes a second.
+data Life {
+  answers: Few,
+  end: End = :quits,
+  is_chatty: Bool = false,  // It says so twice, and again while it has the question.
+}
+
+type Few = Int where 0 <= it <= 6
+type End = quits | hangs | floods
+
+const ready_line = `{"ready":true}` + "\n"
+
+// Each process that's started has the next of these lives, and the last is for all the rest.
+fn play_lives(program: Str, lives: [Life]) -> u8 {
+  life = lives[min(Vendors.start_copy(), lives.size - 1)]
+  live(if program == "mended" { Life { answers: 6 } } else { life }) catch _ { return 1 }
+  0
+}
+
+fn mended(helpers: Str) -> Text { helpers.replace(`["firms"]`, `["mended"]`) }
+
+fn live(life: Life) {
+  var input = io.stdin()
+  chatter = if life.is_chatty { ready_line } else { "" }
+  _ = tasks.sleep(1s)
+  for _ in 0..life.answers {
+    io.write_stdout("{ready_line}{chatter}")
+    asked = json.parse(input.read_line() else return)
+    Vendors.receive("firms", asked.at("fields").at("domain").text())
+    _ = tasks.sleep(1s)
+    fields = `{"size":1,"region":"EU"}`
+    io.write_stdout("{chatter}\{\"id\":{asked.at("id").int()},\"fields\":{fields}}\n")
+    _ = tasks.sleep(1s)
+  }
+
+  if life.end is :floods { io.write_stdout("x".repeat(2000)) }
+  if life.end is not :quits { _ = tasks.sleep(24h) }
+}
+
+fn with_lives(lead_count: Size, copies: Int, lives: [Life], scene: fn()) {
+  leads = "domain\n" + List.filled_by(lead_count, at => "c{at}\n").join("")
+  helpers = firms_supplying(["size"], true, copies)
+  files: [(Str, [u8])] = [("leads.csv", leads), ("helpers.json", helpers)]
+  scenarios.run(
+    main,
+    autostart: false,
+    files: files,
+    other_programs: name => play_lives(name, lives),
+    scene,
+  )
+}
+
+test "a helper that exits after each answer finishes every lead, if it says when it's ready" {
+  with_lives(6, 1, [Life { answers: 1 }], () => {
+    expect run_command(command(100))
+      == CommandResult { stdout: "6 finished, 0 unfinished\n30c of 100c spent on 6 questions\n" }
+    expect Vendors.bill() == 30 and Vendors.copies_started() == 6
+  })
+}
+
+test "a helper that quits before it's ready costs nothing, and its leads finish once it's mended" {
+  with_lives(6, 5, [Life { answers: 0 }], () => {
+    result = run_command(command(100))
+    expect result.stdout == "0 finished, 6 unfinished\n0c of 100c spent on 0 questions\n"
+    expect result.exit_code == 3 and result.stderr.contains("firms is out of service")
+
+    write_file("helpers.json", mended(firms_supplying(["size"], true, 5)))
+    expect run_command(command(30))
+      == CommandResult { stdout: "6 finished, 0 unfinished\n30c of 30c spent on 6 questions\n" }
   })
 }

@@ -552,3 +552,28 @@ test "a helper that quits before it's ready costs nothing, and its leads finish 
       == CommandResult { stdout: "6 finished, 0 unfinished\n30c of 30c spent on 6 questions\n" }
   })
 }
+
+type Lives = List<Life> where 1 <= it.size <= 8
+
+// Vendors only bills for the questions that a helper reads, and fails the test at a repeated one.
+test "whatever its copies do, a helper that says when it's ready reads all that it's paid for" (
+  lives: Lives,
+  copies: AtMostThree,
+  budget: u8,
+  says_ready_later: Bool,
+) {
+  set_time_limit(120s)
+  with_lives(6, copies, lives, () => {
+    cents = Int(budget) % 40
+    result = run_command(command(cents))
+    expect result.stdout.contains("\n{Vendors.bill()}c of") and Vendors.bill() <= cents
+    expect rows("finished").size == Vendors.questions().size
+
+    write_file(
+      "helpers.json",
+      mended(firms_supplying(["size", "region"], says_ready_later, copies)),
+    )
+    expect run_command(command(30)).stdout.starts_with("6 finished, 0 unfinished\n30c")
+    expect Vendors.bill() == 30
+  })
+}

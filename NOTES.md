@@ -5,12 +5,15 @@ None.
 
 ## Rules that must always hold
 1. No helper is asked about a lead that lacks the fields that the helper requires.
-2. No helper is asked the same question twice, even after a crash.
+2. No helper is asked the same question twice, even after a crash, or a change to its `says_ready`
+   or `supplies`.
 3. We never spend more than the budget, counting the questions that got no answer.
 4. A lookup never overwrites a value that we entered. Each comes out unchanged in its own column,
    with or without a heading.
 5. Every lead comes out exactly once: finished, with the true source of each field, or with a reason.
 6. A lead never gets an answer that was meant for another question.
+7. A helper that says when it's ready is never charged for a question, or sent one, until a copy is
+   ready for it.
 
 ## Other rules
 Money and routes
@@ -52,8 +55,20 @@ Helpers
 - A pause of this program, as by Ctrl-Z, uses up at most a tenth of a helper's timeout.
 - A line without the current question's id is ignored. One with the id and no `fields` object counts
   as no answer. A helper's standard error is passed through.
-- After five questions in a row with no answer, or a failed restart, a helper is out of service for
-  the rest of the run. Leads are routed around it, even if that costs more. A miss is an answer.
+- After five failures in a row, or a failed restart, a helper is out of service for the rest of the
+  run. Leads are routed around it, even if that costs more. A question with no answer is a failure.
+  Only an answer starts the count again, and a miss is an answer.
+
+Helpers that say when they're ready
+- A ready line is a JSON object whose `ready` is `true`. Repeats count as one, and one that's read
+  while its copy has a question out counts for nothing.
+- A lead waits for a ready copy as it does for a busy one. One that's waiting for money, or for an
+  answer, isn't waiting for a copy.
+- While a lead waits for a copy, one that's stopped for not being ready in time is a failure, at no
+  cost. So is one that ends, or prints too long a line, before its first question. One that ends
+  after a reply isn't.
+- A run doesn't wait for readiness that no lead needs, or after a signal. A copy that's still
+  starting when the run ends is stopped at once.
 
 The journal
 - Only one run uses a folder at a time, and a second is refused.

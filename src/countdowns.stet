@@ -1,4 +1,4 @@
-// The time that a helper has left to answer.
+// The time that a helper has left to answer, or to say that it's ready.
 //
 // While this program is held up, as by Ctrl-Z, a helper can't be handed its question, or print more
 // than a pipe holds. So the time runs down in steps, and a longer gap only counts as one step.

@@ -577,3 +577,31 @@ test "whatever its copies do, a helper that says when it's ready reads all that 
     expect Vendors.bill() == 30
   })
 }
+
+test "a run doesn't wait for readiness that no lead needs" {
+  with_lives(1, 1, [Life { answers: 0, end: :hangs }], () => {
+    expect start_command(command(0)).wait_for_exit(2s) == 0
+  })
+}
+
+test "a run doesn't wait for readiness after Ctrl-C" {
+  with_lives(1, 5, [Life { answers: 0, end: :hangs }], () => {
+    process = start_command(command(100))
+    expect process.wait_for_exit(5s) is none
+    process.signal(:int)
+    expect process.wait_for_exit(1s) == 130
+    expect rows("unfinished") == ["c0,,team,,stopped: the run ended first"]
+  })
+}
+
+test "a lead waits for a helper that's never ready, and then goes another way" {
+  with_leads("email,domain\na@acme,acme\n", () => {
+    write_file(
+      "helpers.json",
+      helpers_file.replace(`"copies": 2`, `"copies": 5, "says_ready": true`),
+    )
+    result = run_command(command(100))
+    expect result.exit_code == 3 and result.stdout.starts_with("1 finished, 0 unfinished\n10c")
+    expect Vendors.questions() == ["dear a@acme"]
+  })
+}

@@ -28,19 +28,36 @@ pub CannotStart is Shown {
 }
 
 data Asked { id: Int, question: Question, time: Countdown }
-type State = down | idle | reserved | asking(Asked) | stopping
+
+type State =
+  | down
+  | unready(Countdown)  // Its helper says when it's ready, and it has yet to.
+  | idle
+  | reserved
+  | asking(Asked)
+  | stopping
 
 type Worker {
   helper: Size,
   state: State = :down,
   lines: LineReader,
   has_strayed: Bool = false,  // Whether it has printed a line that wasn't a reply.
+  was_asked: Bool = false,    // Whether this process has had a question.
+  was_late: Bool = false,     // Whether it was stopped for not being ready in time.
+}
+
+fn Worker.is_starting(self) -> Bool { @state is :unready(_) and not @was_asked }
+
+// The state of a worker that has just started, or has just replied.
+fn between_questions(helper: Helper) -> State {
+  if helper.says_ready { :unready(Countdown.new(helper.timeout, Clock.monotonic())) } else { :idle }
 }
 
 pub type Pool {
   pub readonly helpers: List<Helper>,
   pub readonly in_service: List<Bool>,
   failures_in_a_row: List<Size>,
+  waiting: List<Size>,  // How many leads `reserve` has turned away since the last `take_replies`.
   workers: List<Worker> = [],
   processes: Children<Size>,  // By the worker's position.
   last_id: Int = 0,
@@ -79,6 +96,7 @@ pub fn Pool.start(helpers: [Helper]) -> Pool {
     helpers: copy helpers,
     in_service: List.filled(helpers.size, true),
     failures_in_a_row: List.filled(helpers.size, 0),
+    waiting: List.filled(helpers.size, 0),
     processes: Children<Size>.new(system.no_limit),
   }
 
@@ -102,12 +120,13 @@ fn Pool.watch_start_up(edit self) {
   tasks.limit_waits(
     start_up_watch,
     () => while not tasks.is_canceled() {
-      @processes.wait()
+      @wait()
       _ = @take_replies()  // There are none, as nothing has been asked.
     },
   )
 
-  if @workers.first_where(worker => worker.state is not :idle) is some(ended) {
+  if @workers.first_where(worker => worker.state is :down | :stopping and not worker.was_late)
+      is some(ended) {
     fail CannotStart { helper: @helpers[ended.helper].name, reason: "it ended straight away" }
   }
 }
@@ -144,24 +163,36 @@ fn Pool.start_worker(edit self, at: Size) {
 
   @workers[at] = Worker {
     helper: which,
-    state: :idle,
+    state: between_questions(helper),
     lines: LineReader.new_fail_fast(helper.max_line_bytes),
   }
 }
 
-// Sets a worker aside for `ask`, restarting one if need be. Returns false if none is free.
+// Sets a worker aside for `ask`, restarting one if need be. Returns false if none is ready, and a
+// lead then counts as waiting for the helper until the next `take_replies` is over.
 pub fn Pool.reserve(edit self, helper: Size) -> Bool {
   if not @in_service[helper] { return false }
-  at = @find_worker(helper, :idle) else @find_worker(helper, :down) else return false
-  if @workers[at].state is :down {
-    @start_worker(at) catch e {
-      @take_out_of_service(helper, "it can't be restarted: {e.reason}")
-      return false
-    }
+  at = @find_worker(helper, :idle) else @restart_worker(helper) else {
+    @waiting[helper] += 1
+    return false
   }
 
   @workers[at].state = :reserved
   true
+}
+
+// Restarts a worker for one more lead, unless enough are starting. Returns it if it's ready at
+// once.
+fn Pool.restart_worker(edit self, helper: Size) -> Size? {
+  at = try @find_worker(helper, :down)
+  starting = @workers.count(worker => worker.helper == helper and worker.is_starting())
+  if starting > @waiting[helper] { return none }
+  @start_worker(at) catch e {
+    @take_out_of_service(helper, "it can't be restarted: {e.reason}")
+    return none
+  }
+
+  if @workers[at].state is :idle { at } else { none }
 }
 
 fn Pool.find_worker(self, helper: Size, state: State) -> Size? {
@@ -190,15 +221,22 @@ pub fn Pool.ask(edit self, take order: Order) {
   @last_id += 1
   time = Countdown.new(@helpers[order.helper].timeout, Clock.monotonic())
   @workers[at].state = :asking(Asked { id: @last_id, question, time })
+  @workers[at].was_asked = true
 
   // If the worker no longer takes input, its exit or the timeout settles the question.
   _ = @processes.send(at, protocol.question_line(@last_id, question))
 }
 
-// Whether there's something for `wait` to wait for.
+// Whether there's something for `wait` to wait for. Readiness only counts if a lead needs it.
 pub fn Pool.is_busy(self) -> Bool {
-  @workers.any(worker => worker.state is :asking(_) | :stopping)
+  @workers.any(worker => match worker.state {
+    :asking(_) | :stopping => true
+    :unready(_) => @is_waited_for(worker.helper)
+    :down | :idle | :reserved => false
+  })
 }
+
+fn Pool.is_waited_for(self, helper: Size) -> Bool { @in_service[helper] and @waiting[helper] > 0 }
 
 // Waits until a worker prints or exits, or its time needs counting. Canceling this loses nothing.
 pub fn Pool.wait(edit self) {
@@ -206,6 +244,7 @@ pub fn Pool.wait(edit self) {
   now = Clock.monotonic()
   for worker in @workers {
     if worker.state is :asking(asked) { time = min(time, asked.time.until_update(now)) }
+    if worker.state is :unready(left) { time = min(time, left.until_update(now)) }
   }
 
   tasks.limit_waits(time, () => @processes.wait())
@@ -236,11 +275,13 @@ pub fn Pool.take_replies(edit self) -> List<Reply> {
   }
 
   while @processes.next() is some(event) {
+    invariant every reply in @replies { (old @replies).has(reply) or was_concluded(reply) }
+
     match take event {
       :output(at, bytes) => @read_output(at, bytes, false)
       :exited(at, _) => {
         @read_output(at, [], true)
-        @conclude(at, :helper_ended)
+        @write_off(at, :helper_ended)
         @workers[at].state = :down
       }
       :error(_, _) | :writable(_) => {}
@@ -250,12 +291,21 @@ pub fn Pool.take_replies(edit self) -> List<Reply> {
   // The output comes first, so that an answer isn't lost because this program was slow to read it.
   now = Clock.monotonic()
   for at in 0..@workers.size {
+    invariant every reply in @replies { (old @replies).has(reply) or was_concluded(reply) }
+
     if edit @workers[at].state is :asking(asked) {
       asked.time.update(now)
       if asked.time.is_over() { @give_up(at, :timed_out) }
+    } else if edit @workers[at].state is :unready(left) {
+      left.update(now)
+      if left.is_over() {
+        @workers[at].was_late = true
+        @give_up(at, :timed_out)
+      }
     }
   }
 
+  for edit count in @waiting { count = 0 }
   replace(edit @replies, [])
 }
 
@@ -276,6 +326,8 @@ fn Pool.read_line(edit self, at: Size) {
   if worker.state is :asking(asked)
       and protocol.read_reply(worker.lines.line(), asked.id) is some(outcome) {
     @conclude(at, outcome)
+  } else if helper.says_ready and protocol.is_ready_line(worker.lines.line()) {
+    if worker.state is :unready(_) { worker.state = :idle }
   } else if not worker.has_strayed {
     worker.has_strayed = true
     Log.line("leads: ignoring output from {helper.name} that isn't a reply to its question")
@@ -284,34 +336,54 @@ fn Pool.read_line(edit self, at: Size) {
 
 // Settles the worker's question, if it has one, and stops the worker.
 fn Pool.give_up(edit self, at: Size, outcome: Outcome) {
-  @conclude(at, outcome)
+  @write_off(at, outcome)
   @workers[at].state = :stopping
   @processes.stop(at)
+}
+
+// Accounts for a worker that has ended, or is about to be stopped. Any question that it has gets
+// this outcome. Without one, it has failed if a lead was waiting and it was late or never of use.
+fn Pool.write_off(edit self, at: Size, outcome: Outcome) {
+  worker = @workers[at]
+  helper = worker.helper
+  match worker.state {
+    :asking(_) => @conclude(at, outcome)
+    :unready(_) | :idle | :reserved => {
+      if @is_waited_for(helper) and (worker.was_late or not worker.was_asked) {
+        @count_failure(helper)
+      }
+    }
+    :stopping | :down => {}  // It has been accounted for.
+  }
 }
 
 fn Pool.conclude(edit self, at: Size, outcome: Outcome) {
   // The outcome goes with the question that this worker awaited, which it then no longer does.
   claim if (old @workers)[at].state is :asking(asked) {
     identical(@replies, old @replies + [Reply { question: asked.question, outcome }])
-      and @workers[at].state is :idle
+      and @workers[at].state is :idle | :unready(_)
   } else {
     identical(@replies, old @replies)
   }
 
   :asking(asked) = @workers[at].state else return
   @replies.push(Reply { question: asked.question, outcome })
-  @workers[at].state = :idle
 
   helper = @workers[at].helper
-  @failures_in_a_row[helper] = if outcome is :answered(_) {
-    0
+  @workers[at].state = between_questions(@helpers[helper])
+  if outcome is :answered(_) { @failures_in_a_row[helper] = 0 } else { @count_failure(helper) }
+}
+
+fn Pool.count_failure(edit self, helper: Size) {
+  @failures_in_a_row[helper] += 1
+  if @failures_in_a_row[helper] < max_failures_in_a_row { return }
+  reason: LogLine = if @helpers[helper].says_ready {
+    "{max_failures_in_a_row} times in a row, a copy didn't get ready or didn't answer"
   } else {
-    @failures_in_a_row[helper] + 1
+    "{max_failures_in_a_row} questions in a row got no answer"
   }
 
-  if @failures_in_a_row[helper] >= max_failures_in_a_row {
-    @take_out_of_service(helper, "{max_failures_in_a_row} questions in a row got no answer")
-  }
+  @take_out_of_service(helper, reason)
 }
 
 fn Pool.take_out_of_service(edit self, helper: Size, reason: LogLine) {
@@ -320,9 +392,13 @@ fn Pool.take_out_of_service(edit self, helper: Size, reason: LogLine) {
   Log.line("leads: {@helpers[helper].name} is out of service for this run: {reason}")
 }
 
-// Closes the workers' input, which asks them to exit, and stops those that don't.
+// Closes the workers' input, which asks them to exit, and stops those that don't. One that's still
+// starting wouldn't notice until it was ready, so it's stopped at once.
 pub fn Pool.shut_down(edit self) {
-  for at in 0..@workers.size { @processes.close(at) }
+  for at in 0..@workers.size {
+    if @workers[at].is_starting() { @processes.stop(at) } else { @processes.close(at) }
+  }
+
   tasks.limit_waits(
     grace,
     () => while not @processes.is_empty() and not tasks.is_canceled() {

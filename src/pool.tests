@@ -14,11 +14,15 @@ fn pool_that(steps: [ScriptStep], copies: Int = 1) -> Pool {
 
 fn reply(id: Int, size: Int) -> Text { "\{\"id\":{id},\"fields\":\{\"size\":{size}}}" }
 
-fn Pool.send(edit self, domain: Str) {
+fn order_about(domain: Str) -> Order {
   var book = Ledger.new(1)
   ticket = book.charge(question("firms", "domain={domain}"), 1) else panic("it's the first")
+  Order { helper: 0, ticket }
+}
+
+fn Pool.send(edit self, domain: Str) {
   expect @reserve(0)
-  @ask(Order { helper: 0, ticket })
+  @ask(order_about(domain))
 }
 
 fn Pool.outcomes(edit self) -> List<Outcome> {
@@ -188,4 +192,129 @@ test "there's no pool if any copy of any helper ends as it starts" (
 
 test "a missing program is found out at the start" {
   expect Pool.start([helper("nowhere", "a", "b", 1)]) fails CannotStart { helper: "nowhere", .. }
+}
+
+const ready = `{"ready":true}` + "\n"
+
+// Each worker says when it's ready only as these steps do, and exits after them.
+fn announcing_pool(steps: List<ScriptStep>, copies: Int = 1, timeout: Duration = 30s) -> Pool {
+  sim.set_max_delay(0ms)
+  Exec.register("firms", Script { steps })
+  Pool.start([Helper { ..helper("firms", "domain", "size", 1), copies, timeout, says_ready: true }])
+}
+
+// Waits as a lead does, and then asks. Returns false if the helper goes out of service first.
+fn Pool.send_when_ready(edit self, domain: Str) -> Bool {
+  while not @reserve(0) {
+    if not @in_service[0] { return false }
+    expect @is_busy()
+    @wait()
+    expect @take_replies().is_empty()
+  }
+
+  @ask(order_about(domain))
+  true
+}
+
+// Lets time pass with no lead waiting, as while another helper is at work.
+fn Pool.idle_for(edit self, time: Duration) {
+  tasks.limit_waits(
+    time,
+    () => while not tasks.is_canceled() {
+      @wait()
+      expect @take_replies().is_empty()
+    },
+  )
+}
+
+test "getting ready, answering and getting ready again each have the whole timeout" {
+  var pool = announcing_pool([
+    :sleep(29s),
+    :stdout(ready),
+    :read_until("\n"),
+    :sleep(29s),
+    :stdout("{reply(1, 10)}\n"),
+    :sleep(29s),
+    :stdout(ready),
+    :read_to_end,
+  ])
+
+  expect pool.send_when_ready("a") and pool.outcomes() == [answer("size=10")]
+  expect pool.send_when_ready("b") and Exec.calls.size == 1
+}
+
+test "repeats count as one, and a ready line while a question is out counts for nothing" {
+  var pool = announcing_pool([
+    :stdout("{ready}{ready}"),
+    :read_until("\n"),
+    :stdout("{ready}{reply(1, 10)}\n"),
+    :read_to_end,
+  ])
+  expect pool.send_when_ready("a") and pool.outcomes() == [answer("size=10")]
+  pool.idle_for(5s)
+  expect not pool.reserve(0) and Log.lines.is_empty()
+}
+
+test "a ready line is stray output from a helper that isn't said to print it" {
+  var pool = pool_that([:stdout("{ready}{reply(1, 10)}\n")])
+  pool.send("a")
+  expect pool.outcomes() == [answer("size=10")] and Log.lines.size == 1
+}
+
+test "each copy that's late, or ends before its first question, is one failure while a lead waits" {
+  var pool = announcing_pool([:sleep(each(1s, 1h))])
+  expect not pool.send_when_ready("a") and Exec.calls.size == 5
+  for at in 0..5 { expect Exec.stdin_of(at) == "" }
+}
+
+test "after a reply, a copy that's late has failed, and one that ends hasn't" {
+  (lingering, failures) = each((1s, 0), (1h, 1))
+  var pool = announcing_pool([
+    :stdout(ready),
+    :read_until("\n"),
+    :stdout("{reply(1, 10)}\n"),
+    :sleep(lingering),
+  ])
+  expect pool.send_when_ready("a") and pool.outcomes() == [answer("size=10")]
+  expect pool.send_when_ready("b") and pool.failures_in_a_row == [failures]
+}
+
+test "unanswered questions and unready copies add up, and being ready doesn't start the count again" {
+  for _ in 0..2 { Exec.register_once("firms", Script { steps: [:sleep(1s)] }) }
+  var pool = announcing_pool([:stdout(ready), :read_until("\n")])
+  for domain in ["a", "b", "c"] {
+    expect pool.send_when_ready(domain) and pool.outcomes() == [Outcome.helper_ended]
+  }
+
+  expect pool.in_service == [false]
+}
+
+test "while no lead waits, a copy that's late or ends is no failure, and isn't restarted" {
+  var pool = announcing_pool([:sleep(each(1s, 1h))], copies: 6)
+  expect not pool.is_busy()
+  pool.idle_for(31s)
+  expect pool.workers.all(worker => worker.state is :down)
+  expect pool.failures_in_a_row == [0] and Exec.calls.size == 6
+}
+
+test "only as many copies are restarted as there are leads waiting" {
+  for _ in 0..3 { Exec.register_once("firms", Script { steps: [:sleep(1s)] }) }
+  var pool = announcing_pool([:sleep(20s), :stdout(ready), :read_to_end], copies: 3)
+  pool.idle_for(2s)
+  expect not pool.reserve(0) and pool.send_when_ready("a") and Exec.calls.size == 3 + 2
+}
+
+test "a pause of the program doesn't make a copy late" {
+  var pool = announcing_pool([:sleep(70s), :stdout(ready), :read_to_end])
+  _ = tasks.sleep(1m)
+  expect pool.send_when_ready("a") and Exec.calls.size == 1
+}
+
+test "there's no pool if a copy ends as it starts, even if it said that it was ready" {
+  expect announcing_pool([:stdout(each("", ready))]) fails CannotStart { helper: "firms", .. }
+}
+
+test "a copy whose short timeout runs out as the pool starts is late, and hasn't ended straight away" {
+  var pool = announcing_pool([:sleep(200ms), :stdout(ready), :read_to_end], timeout: 100ms)
+  expect not pool.send_when_ready("a")
 }

@@ -2,6 +2,8 @@
 //
 //     {"id":7,"fields":{"domain":"acme.example"}}
 //     {"id":7,"fields":{"size":250,"region":"EU"}}
+//
+// A helper that says when it's ready prints {"ready":true} before each question.
 import json { Json }
 import unicode
 import ./leads { Question }
@@ -25,6 +27,11 @@ pub spec fn asks(line: [u8], id: Int, question: Question) -> Bool {
       and (every pair in question.fields { request.fields.has(pair.0) })
       and every field, text in request.fields { question.fields.has((field, text)) }
   }
+}
+
+pub fn is_ready_line(line: [u8]) -> Bool {
+  said = json.parse(line) catch _ { return false }
+  said.at("ready").as_bool() == true
 }
 
 // Returns none if the line isn't a reply to the question with this id. An answer has all of the

@@ -17,6 +17,13 @@ test "no value can break out of its line" (text: Text) {
   expect json.parse(line).at("fields").at("name").text() == text
 }
 
+test "a ready line is JSON, however it's spaced" {
+  expect is_ready_line(each(`{"ready":true}`, ` { "ready": true } `, `{"v":2,"ready":true}`))
+  expect not is_ready_line(
+    each(`{"ready":false}`, `{"ready":"true"}`, `{"ready":1}`, "ready", "true", "")
+  )
+}
+
 test "strings and numbers are values" {
   expect read(`{"id":7,"fields":{"size":1.50,"region":" EU "}}`) == answer("size=1.50 region=EU")
 }

@@ -77,6 +77,14 @@ pub type Pool {
   claim every method except [conclude] {
     every reply in @replies { (old self).replies.has(reply) or was_concluded(reply) }
   }
+  // If a helper says when it's ready, only `mark_ready` lets one of its workers take a question.
+  claim every method except [mark_ready] {
+    every at, worker in @workers {
+      if @helpers.get(worker.helper)?.says_ready == true and worker.state is :idle | :reserved {
+        (old self).workers.get(at)?.state is some(:idle | :reserved) or was_marked_ready(at)
+      }
+    }
+  }
   // A worker always belongs to the same helper.
   claim every method {
     identical(@helpers, (old self).helpers)
@@ -88,9 +96,20 @@ spec fn was_concluded(reply: Reply) -> Bool {
   any Pool.conclude(pool, _, _) returned _ { pool.replies.has(reply) }
 }
 
+spec fn was_marked_ready(at: Int) -> Bool {
+  any Pool.mark_ready(_, marked) returned _ { marked == at }
+}
+
 // Starts every worker, so that a mistake in a command shows before anything is spent.
 pub fn Pool.start(helpers: [Helper]) -> Pool {
   claim if succeeds { identical(result.helpers, helpers) }
+  claim if succeeds {
+    every at, worker in result.workers {
+      if helpers.get(worker.helper)?.says_ready == true and worker.state is :idle | :reserved {
+        was_marked_ready(at)
+      }
+    }
+  }
 
   var pool = Pool {
     helpers: copy helpers,
@@ -171,6 +190,15 @@ fn Pool.start_worker(edit self, at: Size) {
 // Sets a worker aside for `ask`, restarting one if need be. Returns false if none is ready, and a
 // lead then counts as waiting for the helper until the next `take_replies` is over.
 pub fn Pool.reserve(edit self, helper: Size) -> Bool {
+  // It's a worker of this helper that no other order has.
+  claim if result {
+    any at, worker in @workers {
+      worker.helper == helper
+        and worker.state is :reserved
+        and (old @workers)[at].state is not :reserved
+    }
+  }
+
   if not @in_service[helper] { return false }
   at = @find_worker(helper, :idle) else @restart_worker(helper) else {
     @waiting[helper] += 1
@@ -202,13 +230,14 @@ fn Pool.find_worker(self, helper: Size, state: State) -> Size? {
 pub fn Pool.ask(edit self, take order: Order) {
   proved require @helpers.get(order.helper)?.name == order.ticket.question.helper
 
-  // The question is sent once, under a new id, to a worker of the helper that it names. That worker
-  // then awaits it, and the others are left as they were.
+  // The question is sent once, under a new id, to a reserved worker of the helper that it names.
+  // That worker then awaits it, and the others are left as they were.
   claim @last_id > old @last_id
   claim Children<Size>.send.calls.size == 1
   claim every Children<Size>.send(_, at, line) returned _ {
     @workers.get(at) is some(worker)
       and @helpers.get(worker.helper)?.name == order.ticket.question.helper
+      and (old @workers)[at].state is :reserved
       and protocol.asks(line, @last_id, order.ticket.question)
       and worker.state is :asking(asked)
       and asked.id == @last_id
@@ -327,11 +356,20 @@ fn Pool.read_line(edit self, at: Size) {
       and protocol.read_reply(worker.lines.line(), asked.id) is some(outcome) {
     @conclude(at, outcome)
   } else if helper.says_ready and protocol.is_ready_line(worker.lines.line()) {
-    if worker.state is :unready(_) { worker.state = :idle }
+    if worker.state is :unready(_) { @mark_ready(at) }
   } else if not worker.has_strayed {
     worker.has_strayed = true
     Log.line("leads: ignoring output from {helper.name} that isn't a reply to its question")
   }
+}
+
+fn Pool.mark_ready(edit self, at: Size) {
+  // The worker has no question out, and the line that it has just printed says that it's ready.
+  proved require @workers.get(at) is some(worker)
+    and worker.state is :unready(_)
+    and protocol.says_ready(worker.lines.line())
+
+  @workers[at].state = :idle
 }
 
 // Settles the worker's question, if it has one, and stops the worker.

@@ -29,7 +29,13 @@ pub spec fn asks(line: [u8], id: Int, question: Question) -> Bool {
   }
 }
 
+pub spec fn says_ready(line: [u8]) -> Bool {
+  json.parse(line) returns said and said.at("ready").value() is :bool(true)
+}
+
 pub fn is_ready_line(line: [u8]) -> Bool {
+  claim result == says_ready(line)
+
   said = json.parse(line) catch _ { return false }
   said.at("ready").as_bool() == true
 }

@@ -5,7 +5,7 @@ import tasks
 import unix { SignalKind }
 import ./desk { Desk, Order }
 import ./journal { Journal }
-import ./ledger { Reply }
+import ./ledger { Ledger, Reply }
 import ./pool { Pool }
 
 // Returns the signal that stopped the work, if one did. After a signal nothing more is asked, but
@@ -21,6 +21,12 @@ pub fn run(
   // It's the same desk at the end, with the same leads, and a ledger that has only been added to.
   claim identical(work.entered, (old work).entered) and work.book.follows((old work).book)
   claim identical(work.planner.config, (old work).planner.config)
+
+  // A question is only charged once a worker of its helper has been set aside for it.
+  claim before Ledger.charge(_, question, _) {
+    last Pool.reserve(reserving, helper) returned true
+      and reserving.helpers.get(helper)?.name == question.helper
+  }
 
   // Each round's replies go to the journal, all of them and no others, before the next are taken.
   claim before Journal.record(_, recorded, _) {

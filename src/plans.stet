@@ -75,7 +75,7 @@ pub fn catch_up(edit lead: Lead, config: Config, book: Ledger) {
 fn learn_oldest_answer(edit lead: Lead, config: Config, book: Ledger) -> Bool {
   claim lead.keeps(old lead) and has_true_sources(lead, old lead, config, book)
 
-  var answers = List<(Size, Size, Map<Text, Text>)>()
+  var answers = List<(Size, Size, read Map<Text, Text>)>()
   for at, helper in config.helpers {
     invariant every answer in answers { is_answer_for(lead, answer.1, answer.2, config, book) }
 

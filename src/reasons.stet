@@ -58,7 +58,7 @@ fn why_no_route(lead: Lead, config: Config, book: Ledger, in_service: [Bool]) ->
   "no route to {missing.join(", ")}: {notes.join("; ")}"
 }
 
-fn outcome_for(lead: Lead, helper: Helper, book: Ledger) -> Outcome? {
+fn outcome_for(lead: Lead, helper: Helper, book: Ledger) -> read Outcome? {
   entry = try book.entries.get(try lead.question_for(helper))
   entry.settled?.outcome
 }

@@ -14,6 +14,10 @@ None.
 6. A lead never gets an answer that was meant for another question.
 7. A helper that says when it's ready is never charged for a question, or sent one, until a copy is
    ready for it.
+8. The report's `spent` and `asked` add up exactly to the summary's, however helpers and prices have
+   changed.
+9. A run that ends by itself leaves no lead unfinished that still has a route whose real price the
+   budget left covers. That holds with `--learn` too, and so do all of the rules above.
 
 ## Other rules
 Money and routes
@@ -25,14 +29,38 @@ Money and routes
   its helper. The lead goes another way.
 - Money goes only to a lead that has a route to all of its wanted fields, at a price that the budget
   still covers.
-- A route is the cheapest if every helper on it answers. How often a helper misses isn't considered.
-- Of a route's steps that are ready, the cheapest goes first. A lead has one question out at a time.
+- Without `--learn`, a route is the cheapest if every helper on it answers, and of its steps that are
+  ready, the cheapest goes first.
+- A lead has one question out at a time.
 - Earlier leads in the file get the money first: a lead only spends what the open ones before it
   won't need. A lead whose route costs more than is left is passed over for cheaper ones.
 - An answer that's been paid for is used for every unfinished lead that it fits, at no cost.
 - A budget below what the folder has already spent is refused.
 - Renaming a helper, or changing which fields it requires, makes its questions new ones. A renamed or
   removed helper's old answers aren't used, but still count as spent.
+
+Learning, with `--learn`
+- A helper's *tries* are the folder's questions under its name that have ended, answered or not, in
+  any run, with or without the option. One that's still out, or that a crash or Ctrl-C interrupted,
+  isn't a try. Each counts from the next plan on.
+- Its *hits*, for a lead, are the tries whose answer has a field that's useful to that lead: one that
+  the lead lacks now, that this run's `supplies` lists, and that's wanted or required by some helper.
+- A step weighs 100 × price × (tries + 10) ÷ (hits + 10), rounded down, at this run's price. An
+  awaited answer weighs nothing.
+- A lead takes a route whose steps weigh least in all. If the budget left doesn't cover its real
+  price, the lead takes the cheapest route.
+- "The budget left" includes what's held for earlier leads. So a lead whose route needs some of that
+  money waits for them, and doesn't turn to the cheapest route to go sooner.
+- On either route, the ready step with the lowest price × (tries + 10) ÷ (tries − hits + 1) goes
+  first, compared exactly. Ties go to the cheaper, and then to the earlier in the helpers file.
+- A poor record never rules a helper out. Charges, the money held for earlier leads and the prices in
+  reasons are real cents, never weights.
+
+The report, with `--report`
+- It's printed whenever the summary is, even after a signal.
+- The helpers file's helpers come first, in its order, even if never asked. The folder's other names
+  follow, sorted by their bytes, even if their questions were free.
+- Numbers are plain digits, without separators.
 
 Values
 - A heading is matched to a field whatever its case and the space around it. Two headings for one

@@ -60,7 +60,7 @@ The report, with `--report`
 - It's printed whenever the summary is, even after a signal.
 - The helpers file's helpers come first, in its order, even if never asked. The folder's other names
   follow, sorted by their bytes, even if their questions were free.
-- Numbers are plain digits, without separators.
+- Numbers are plain digits, without separators. A control character in a name is shown as U+FFFD.
 
 Values
 - A heading is matched to a field whatever its case and the space around it. Two headings for one

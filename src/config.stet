@@ -42,6 +42,11 @@ fn has_distinct_names(helpers: [Helper]) -> Bool {
 
 pub fn Helper.can_supply(self, field: Str) -> Bool { @supplies.any(name => name == field) }
 
+// Whether the answer has any field that this helper is listed as supplying.
+pub fn Helper.finds_any_in(self, answer: Map<Text, Text>) -> Bool {
+  @supplies.any(field => answer.has(field))
+}
+
 // Whether the field is wanted, or is one that a helper requires.
 pub fn Config.needs(self, field: Str) -> Bool {
   @wanted.any(name => name == field)

@@ -1,4 +1,4 @@
-// leads LEADS --helpers FILE --budget CENTS --out FOLDER [--at-once N]
+// leads LEADS --helpers FILE --budget CENTS --out FOLDER [--at-once N] [--report]
 //
 // Fills in the missing fields of the leads in a CSV file, by asking paid helpers.
 import children
@@ -11,6 +11,7 @@ import ./desk { AtOnce, Desk }
 import ./journal { Journal }
 import ./ledger { Ledger }
 import ./pool { Pool }
+import ./reports
 import ./results { Results }
 import ./runner
 import ./sheets { Sheet }
@@ -48,6 +49,7 @@ data Options {
   budget: Cents,         // the most to spend, over all the runs that use this folder
   out: cli.File,         // the folder for the results and the journal
   at_once: AtOnce = 64,  // how many leads to work on at a time
+  report: Bool,          // print what each helper cost and found
 }
 
 Options is cli.Cli {
@@ -185,6 +187,10 @@ fn fill_in(options: Options) -> u8 {
     received = runner.run(edit work, edit helpers, edit log, signals)
     helpers.shut_down()
     publish(out, results.of(work, columns, helpers.in_service), work.book)
+    if options.report {
+      for line in reports.lines(settings.helpers, work.leads, work.book) { Console.print(line) }
+    }
+
     received
   })
 

@@ -251,6 +251,24 @@ test "a further Ctrl-C gives up the answers, which stay charged" {
   })
 }
 
+test "the report follows the summary after Ctrl-C, and a later run reports the same" {
+  with_leads("email\na@slow\n", () => {
+    process = start_command("{command(7)} --report")
+    expect becomes_true(5s, () => Vendors.bill() == 7)
+    for _ in 0..2 {
+      expect process.wait_for_exit(1s) is none
+      process.signal(:int)
+    }
+
+    printed = "0 finished, 1 unfinished\n7c of 7c spent on 2 questions\n"
+      + "whois: asked 1, found 1, missed 0, unanswered 0, spent 2c, cells 1\n"
+      + "firms: asked 1, found 0, missed 0, unanswered 1, spent 5c, cells 0\n"
+      + "dear: asked 0, found 0, missed 0, unanswered 0, spent 0c, cells 0\n"
+    expect process.wait_for_exit(10s) == 130 and process.stdout() == printed
+    expect run_command("{command(7)} --report") == CommandResult { stdout: printed }
+  })
+}
+
 test "a run that's stopped early keeps the leads that an earlier run finished" {
   with_leads("email\nb@globex\n", () => {
     _ = run_command(command(100))

@@ -65,7 +65,7 @@ fn outcome_for(lead: Lead, helper: Helper, book: Ledger) -> read Outcome? {
 
 fn describe(outcome: Outcome, helper: Helper, field: Str) -> Text {
   match outcome {
-    :answered(fields) if helper.supplies.any(listed => fields.has(listed)) => "found no {field}"
+    :answered(fields) if helper.finds_any_in(fields) => "found no {field}"
     :answered(_) => "found nothing"
     :timed_out => "didn't answer in time"
     :helper_ended => "quit without answering"

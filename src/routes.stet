@@ -1,8 +1,9 @@
-// Finds the cheapest series of helpers that would fill a lead's wanted fields if none missed.
+// Finds the lightest series of helpers that would fill a lead's wanted fields if none missed. For
+// the cheapest, each weighs its price.
 //
 // That includes the set cover problem, so the worst case is exponential in the number of helpers.
 // The search finds a *cut*, a group of offers of which every route needs one, and tries each in
-// turn. Further cuts give a lower bound on the price, which rules out most branches.
+// turn. Further cuts give a lower bound on the weight, which rules out most branches.
 import ./config { Cents, Helper }
 
 // A helper that can be used, by its position in the config, and what it would cost this lead.
@@ -12,43 +13,67 @@ pub data Offer { helper: Size, cents: Cents }
 // fit in an Int.
 pub data Route { steps: List<Offer>, cents: i128 }
 
+pub type Weight = i128 where it >= 0
+
 // The search refers to fields and links by number, and leaves out the fields that are known.
 type FieldId = Size
 type LinkId = Size
 
-data Link { offer: Offer, requires: List<FieldId>, supplies: List<FieldId> }
+data Link { offer: Offer, weight: Weight, requires: List<FieldId>, supplies: List<FieldId> }
 
 type Search {
   fields: Map<Text, FieldId> = Map(),
-  links: List<Link> = [],  // In order of price.
+  links: List<Link> = [],  // In order of weight.
   wanted: List<FieldId> = [],
-  best: Route? = none,
+  best: Best? = none,
 }
+
+data Best { route: Route, weight: i128 }
 
 // The links that can be taken, in order, and whether each field would then be known.
 data Walk { steps: List<LinkId>, reached: List<Bool> }
 
 // Returns none if no series of these offers reaches every wanted field.
 pub fn cheapest(helpers: [Helper], offers: [Offer], known: [Text], wanted: [Text]) -> Route? {
-  var search = Search.new(helpers, offers, known, wanted)
-  search.explore([], search.all_links())
-  search.best
+  lightest(helpers, offers, prices_of(offers), known, wanted)
 }
+
+// The same, for the route whose steps weigh least in all. There's a weight for each offer.
+pub fn lightest(
+  helpers: [Helper],
+  offers: [Offer],
+  weights: [Weight],
+  known: [Text],
+  wanted: [Text],
+) -> Route? {
+  var search = Search.new(helpers, offers, weights, known, wanted)
+  search.explore([], search.all_links())
+  search.best?.route
+}
+
+fn prices_of(offers: [Offer]) -> List<Weight> { offers.map(offer => Weight(offer.cents)) }
 
 // The fields that the lead would have after every offer had been taken.
 pub fn reachable(helpers: [Helper], offers: [Offer], known: [Text]) -> Set<Text> {
-  search = Search.new(helpers, offers, known, [])
+  search = Search.new(helpers, offers, prices_of(offers), known, [])
   reached = search.walk(search.all_links()).reached
   Set.of(known + search.fields.keys().filter(field => reached[search.fields[field]]))
 }
 
-fn Search.new(helpers: [Helper], offers: [Offer], known: [Text], wanted: [Text]) -> Search {
+fn Search.new(
+  helpers: [Helper],
+  offers: [Offer],
+  weights: [Weight],
+  known: [Text],
+  wanted: [Text],
+) -> Search {
   var search = Search {}
   search.wanted = search.number(wanted, known)
-  for offer in offers.sorted_by(one => one.cents) {
+  for at in List.filled_by(offers.size, one => one).sorted_by(one => weights[one]) {
+    offer = offers[at]
     requires = search.number(helpers[offer.helper].requires, known)
     supplies = search.number(helpers[offer.helper].supplies, known)
-    search.links.push(Link { offer, requires, supplies })
+    search.links.push(Link { offer, weight: weights[at], requires, supplies })
   }
 
   search
@@ -68,8 +93,10 @@ fn Search.all_links(self) -> List<LinkId> { List.filled_by(@links.size, id => id
 
 fn Search.price(self, ids: [LinkId]) -> i128 { ids.sum(id => i128(@links[id].offer.cents)) }
 
-fn Search.is_improvement(self, cents: i128) -> Bool {
-  if @best is some(best) { cents < best.cents } else { true }
+fn Search.weight(self, ids: [LinkId]) -> i128 { ids.sum(id => @links[id].weight) }
+
+fn Search.is_improvement(self, weight: i128) -> Bool {
+  if @best is some(best) { weight < best.weight } else { true }
 }
 
 // Takes the first of these links that's ready each time.
@@ -107,25 +134,25 @@ fn Search.leads_into(self, id: LinkId, fields: [Bool]) -> Bool {
   link.supplies.any(field => fields[field]) and not link.requires.any(field => fields[field])
 }
 
-// No route with the chosen links costs less than `cents`, plus the `surplus` of each other link
+// No route with the chosen links weighs less than `weight`, plus the `surplus` of each other link
 // that it has.
-data Bound { cents: i128, surplus: List<Cents> }
+data Bound { weight: i128, surplus: List<Weight> }
 
-// Counts the lowest price in one cut after another. That much is taken off every link in the cut,
+// Counts the lowest weight in one cut after another. That much is taken off every link in the cut,
 // so that none is counted twice. Returns none if there's no route.
 fn Search.bound(self, chosen: [LinkId], others: [LinkId]) -> Bound? {
-  var cents = @price(chosen), surplus = @links.map(link => link.offer.cents)
+  var weight = @weight(chosen), surplus = @links.map(link => link.weight)
   var paid_off = copy chosen, unpaid = copy others
   while @cut(paid_off, unpaid) is some(cut) {
-    cheapest_link = try cut.min_by(id => surplus[id])
-    share = surplus[cheapest_link]
-    cents += share
+    lightest_link = try cut.min_by(id => surplus[id])
+    share = surplus[lightest_link]
+    weight += share
     for id in cut { surplus[id] -= share }
-    paid_off.push(cheapest_link)
-    unpaid.retain(id => id != cheapest_link)
+    paid_off.push(lightest_link)
+    unpaid.retain(id => id != lightest_link)
   }
 
-  Bound { cents, surplus }
+  Bound { weight, surplus }
 }
 
 // Tries the routes that have all of `chosen` and some of `others`.
@@ -135,7 +162,7 @@ fn Search.explore(edit self, chosen: [LinkId], others: [LinkId]) {
 
   var left = copy others
   for id in cut.sorted_by(one => bound.surplus[one]) {
-    left.retain(other => @is_improvement(bound.cents + bound.surplus[other]))
+    left.retain(other => @is_improvement(bound.weight + bound.surplus[other]))
 
     // The later branches are the routes without this link.
     _ = left.remove(left.find(id) else return)
@@ -143,11 +170,12 @@ fn Search.explore(edit self, chosen: [LinkId], others: [LinkId]) {
   }
 }
 
-// The cheapest step that's ready goes first, so that a miss comes before much is spent.
+// The lightest step that's ready goes first, so that a miss comes before much is spent.
 fn Search.consider(edit self, chosen: [LinkId]) {
   steps = @walk(chosen.sorted()).steps
-  cents = @price(steps)
-  if @is_improvement(cents) {
-    @best = Route { steps: steps.map(id => @links[id].offer), cents }
+  weight = @weight(steps)
+  if @is_improvement(weight) {
+    route = Route { steps: steps.map(id => @links[id].offer), cents: @price(steps) }
+    @best = Best { route, weight }
   }
 }

@@ -84,20 +84,44 @@ fn least_price(helpers: [Helper], known: Str, wanted: Str) -> i128? {
   copy prices.min()
 }
 
-test "the route can be followed, and no set of helpers is cheaper" (seed: u32) {
-  var rng = random.new(Int(seed)), helpers = List<Helper>()
+fn some_helpers(edit rng: random.Rng) -> List<Helper> {
+  var helpers = List<Helper>()
   for at in 0..7 {
     (required, supplied, cents) = (rng.below(3), 1 + rng.below(2), rng.below(8))
     requires = some_fields(edit rng, required)
     helpers.push(helper("h{at}", requires, some_fields(edit rng, supplied), cents))
   }
 
+  helpers
+}
+
+test "the route can be followed, and no set of helpers is cheaper" (seed: u32) {
+  var rng = random.new(Int(seed))
+  helpers = some_helpers(edit rng)
   known = some_fields(edit rng, 1)
   wanted = some_fields(edit rng, 3)
   best = cheapest(helpers, offers_of(helpers), texts(known), texts(wanted))
   expect best?.cents == least_price(helpers, known, wanted)
 
-  found = best else return
+  if best is some(found) { follow(found, helpers, known, wanted) }
+}
+
+test "no set of helpers is lighter than the lightest route, whose price is real" (seed: u32) {
+  var rng = random.new(Int(seed))
+  helpers = some_helpers(edit rng)
+  known = some_fields(edit rng, 1)
+  wanted = some_fields(edit rng, 3)
+  reweighed = helpers.map(one => Helper { ..one, cents: rng.below(20) })
+  weights = reweighed.map(one => Weight(one.cents))
+  best = lightest(helpers, offers_of(helpers), weights, texts(known), texts(wanted))
+  weight = best.map(found => found.steps.sum(step => i128(weights[step.helper])))
+  expect weight == least_price(reweighed, known, wanted)
+
+  if best is some(found) { follow(found, helpers, known, wanted) }
+}
+
+// Checks that each step is ready in its turn, and that the route does its job at its price.
+fn follow(found: Route, helpers: [Helper], known: Str, wanted: Str) {
   var fields = texts(known), price = 0
   for step in found.steps {
     expect helpers[step.helper].requires.all(field => fields.has(field))

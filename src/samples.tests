@@ -1,5 +1,6 @@
 // Short ways to write helpers, leads and answers in tests.
 import ./config { Cents, Config, Field, Helper }
+import ./histories { Score }
 import ./leads { Lead, Question }
 import ./ledger { Ledger, Outcome }
 
@@ -60,4 +61,19 @@ pub fn answer(fields: Str) -> Outcome { :answered(pairs(fields)) }
 pub fn enter(edit book: Ledger, to: Str, about: Str, outcome: Outcome) {
   expect book.charge(question(to, about), 0) is not none
   expect book.settle(question(to, about), outcome)
+}
+
+// A helper's tries and hits for a lead, counted the slow way.
+pub fn score_in(book: Ledger, config: Config, one: Helper, lead: Lead) -> Score {
+  needed = config.wanted + config.helpers.flat_map(other => other.requires)
+  useful = one.supplies.filter(field => needed.has(field) and not lead.values.has(field))
+  var tries = 0, hits = 0
+  for asked, entry in book.entries {
+    settled = entry.settled else continue
+    if asked.helper != one.name or settled.outcome is :interrupted { continue }
+    tries += 1
+    if settled.outcome is :answered(given) and useful.any(field => given.has(field)) { hits += 1 }
+  }
+
+  Score { tries, hits }
 }

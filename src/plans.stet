@@ -1,7 +1,8 @@
 // Decides what to do next for one lead, given all that has been asked and answered so far.
 import ./config { Config, Helper }
 import ./leads { Lead, Question, Value }
-import ./ledger { Ledger }
+import ./learning { Learner }
+import ./ledger { Ledger, Outcome }
 import ./routes { Offer, Route }
 
 part proofs/plans
@@ -17,10 +18,20 @@ pub type Plan =
 pub type Planner {
   pub readonly config: Config,
   // Most leads are in one of a few situations, so each is searched once.
-  routes: Map<(List<Text>, List<Offer>), Route?> = Map(),
+  routes: Map<routes.Situation, Route?> = Map(),
+  learner: Learner?,  // Without one, routes go by price alone.
 }
 
-pub fn Planner.new(config: Config) -> Planner { Planner { config } }
+pub fn Planner.new(config: Config, take learner: Learner? = none) -> Planner {
+  Planner { config, learner }
+}
+
+// Call this for each question that ends.
+pub fn Planner.note(edit self, question: Question, outcome: Outcome) {
+  claim identical(@config, old @config)
+
+  if edit @learner is some(learner) { learner.add(question, outcome) }
+}
 
 pub fn is_finished(lead: Lead, config: Config) -> Bool {
   claim result == every field in config.wanted { lead.values.has(field) }
@@ -126,10 +137,19 @@ pub fn Planner.plan(edit self, lead: Lead, book: Ledger, in_service: [Bool]) -> 
   }
 
   if is_finished(lead, @config) { return :finished }
-  usable = offers(lead, @config, book, in_service)
-  route = @cheapest(lead, usable) else return :no_route
+
+  // The lead's other columns can't affect its route, and would only make situations look different.
+  known = lead.values.keys().filter(field => @config.needs(field))
+  situation = routes.Situation { known, offers: offers(lead, @config, book, in_service) }
+
+  // Prices alone say whether a lead can go on, so learning never gives up on one.
+  var route = @cheapest(situation) else return :no_route
   if route.cents > book.cents_left() { return :over_budget(route.cents) }
-  if usable.any(offer => is_awaited(lead, @config.helpers[offer.helper], book)) {
+  if edit @learner is some(learner) {
+    route = learner.choose(@config, lead, situation, route, book.cents_left())
+  }
+
+  if situation.offers.any(offer => is_awaited(lead, @config.helpers[offer.helper], book)) {
     return :wait(route.cents)
   }
 
@@ -145,15 +165,12 @@ fn is_awaited(lead: Lead, helper: Helper, book: Ledger) -> Bool {
     and entry.settled is none
 }
 
-fn Planner.cheapest(edit self, lead: Lead, usable: List<Offer>) -> Route? {
+fn Planner.cheapest(edit self, situation: routes.Situation) -> Route? {
   claim identical(@config, old @config)
 
-  // The lead's other columns can't affect its route, and would only make situations look different.
-  known = lead.values.keys().filter(field => @config.needs(field))
-  situation = (known, usable)
   if @routes.get(situation) is some(route) { return route }
 
-  route = routes.cheapest(@config.helpers, usable, known, @config.wanted)
+  route = routes.cheapest(@config.helpers, situation.offers, situation.known, @config.wanted)
   @routes[situation] = route
   route
 }

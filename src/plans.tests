@@ -1,5 +1,5 @@
-import ./ledger { Outcome }
-import ./samples { answer, enter, lead_with, question, three_helpers }
+import random
+import ./samples { answer, enter, helper, lead_with, question, score_in, three_helpers }
 
 fn plan_for(entered: Str, book: Ledger, in_service: [Bool] = [true, true, true]) -> Plan {
   var planner = Planner.new(three_helpers()), lead = lead_with(entered)
@@ -69,5 +69,118 @@ test "a planner that remembers routes plans as a new one does" (situations: List
     var fresh = Planner.new(three_helpers())
     expect planner.plan(lead, book, situation.in_service)
       == fresh.plan(lead, book, situation.in_service)
+  }
+}
+
+// whois and firms weigh 200 + 500 to begin with, and dear weighs 1000.
+fn learned_plan(firms_misses: Size, budget: Size) -> Plan {
+  var book = Ledger.new(budget)
+  for at in 0..firms_misses { enter(edit book, "firms", "domain={at}", answer("")) }
+  var planner = Planner.new(three_helpers(), Learner.new(three_helpers(), book))
+  planner.plan(lead_with("email=a"), book, [true, true, true])
+}
+
+test "with learning, a lead leaves a cheap route once it has missed often enough" {
+  expect learned_plan(5, 100) is :ask(0, _, 7)
+  expect learned_plan(7, 100) is :ask(2, _, 10)
+}
+
+test "with learning, a lead takes the cheapest route if the budget doesn't cover the lightest" {
+  expect learned_plan(100, 10) is :ask(2, _, 10)
+  expect learned_plan(100, 9) is :ask(0, _, 7)
+  expect learned_plan(100, 6) == :over_budget(7)
+}
+
+// A set of helpers that would finish a lead, and the one of them to ask first.
+data Way { weight: Int, cents: Int, first: Size }
+
+// Tries every subset of the helpers, straight from the rules in NOTES.md.
+fn ways_for(lead: Lead, config: Config, book: Ledger) -> List<Way> {
+  var ways = List<Way>()
+  for subset in 1..(1 << config.helpers.size) {
+    var fields = Set.of(lead.values.keys()), weight = 0, cents = 0, is_possible = true
+    var ready = List<(F64, Int, Size)>()
+    for at, one in config.helpers {
+      if ((subset >> at) & 1) == 0 { continue }
+      if lead.question_for(one) is some(asked) and book.entries.get(asked) is some(entry) {
+        if entry.settled is not none { is_possible = false }
+        continue
+      }
+
+      score = score_in(book, config, one, lead)
+      cents += one.cents
+      weight += 100 * one.cents * (score.tries + 10) / (score.hits + 10)
+      rank = F64(one.cents * (score.tries + 10)) / F64(score.tries - score.hits + 1)
+      if one.requires.all(field => lead.has(field)) { ready.push((rank, one.cents, at)) }
+    }
+
+    for _ in config.helpers {
+      for at, one in config.helpers {
+        if ((subset >> at) & 1) == 1 and one.requires.all(field => fields.has(field)) {
+          for field in one.supplies { fields.add(field) }
+        }
+      }
+    }
+
+    if is_possible and config.wanted.all(field => fields.has(field)) {
+      ways.push(Way { weight, cents, first: ready.min_by(step => step)?.2 else 0 })
+    }
+  }
+
+  ways
+}
+
+fn check_learned(plan: Plan, ways: [Way], cents_left: Int) {
+  least_cents = ways.min_by(way => way.cents)?.cents else {
+    expect plan == :no_route
+    return
+  }
+
+  if least_cents > cents_left {
+    expect plan == :over_budget(least_cents)
+    return
+  }
+
+  lightest = ways.filter(way => ways.all(other => way.weight <= other.weight))
+  var allowed = lightest.filter(way => way.cents <= cents_left)
+  if allowed.size < lightest.size { allowed.append(ways.filter(way => way.cents == least_cents)) }
+  expect allowed.any(way => match plan {
+    :ask(at, _, cents) => at == way.first and cents == way.cents
+    :wait(cents) => cents == way.cents
+    :finished | :over_budget(_) | :no_route => false
+  })
+}
+
+fn some_pairs(edit rng: random.Rng, count: Int) -> Text {
+  List.filled_by(count, _ => "f{rng.below(5)}={rng.below(40)}").join(" ")
+}
+
+// Every price is above 0, so a best subset never has a helper to spare unless it's awaited.
+test "a learning planner does as the rules say, while questions come and go" (seed: u32) {
+  var rng = random.new(Int(seed)), config = Config { wanted: ["f0", "f1"], helpers: [] }
+  for at in 0..5 {
+    supplies = "f{rng.below(2)} f{rng.below(5)}"
+    config.helpers.push(helper("h{at}", "f{2 + rng.below(3)}", supplies, 1 + rng.below(5)))
+  }
+
+  var book = Ledger.new(rng.below(150)), awaited = List<Question>()
+  var planner = Planner.new(config, Learner.new(config, book))
+  for _ in 0..60 {
+    var lead = lead_with(some_pairs(edit rng, 3))
+    catch_up(edit lead, config, book)
+    if is_finished(lead, config) { continue }
+    plan = planner.plan(lead, book, List.filled(5, true))
+    check_learned(plan, ways_for(lead, config, book), book.cents_left())
+    if plan is :ask(at, asked, _) {
+      expect book.charge(asked, config.helpers[at].cents) is not none
+      awaited.push(asked)
+    }
+
+    if awaited.size > 2 {
+      (asked, given) = (awaited.remove(rng.below(3)), rng.below(4))
+      outcome = answer(some_pairs(edit rng, given))
+      expect book.settle(asked, outcome)
+      planner.note(asked, outcome)
+    }
   }
 }

@@ -13,6 +13,9 @@ pub data Offer { helper: Size, cents: Cents }
 // fit in an Int.
 pub data Route { steps: List<Offer>, cents: i128 }
 
+// All that a lead's routes depend on, apart from the config and any weights.
+pub data Situation { known: List<Text>, offers: List<Offer> }
+
 pub type Weight = i128 where it >= 0
 
 // The search refers to fields and links by number, and leaves out the fields that are known.

@@ -5,6 +5,7 @@
 // done after a pass that asks nothing.
 import ./config { Config }
 import ./leads { Lead, Question }
+import ./learning { Learner }
 import ./ledger { Ledger, Outcome, Ticket }
 import ./plans { Planner }
 
@@ -47,13 +48,14 @@ pub fn Desk.new(
   take leads: List<Lead>,
   take book: Ledger,
   at_once: AtOnce,
+  learns: Bool = false,
 ) -> Desk {
   claim identical(result.entered, leads) and identical(result.book, book)
   claim identical(result.planner.config, config)
 
   asked_before_pass = book.entries.size
   Desk {
-    planner: Planner.new(config),
+    planner: Planner.new(config, if learns { Learner.new(config, book) } else { none }),
     entered: proof_only(leads),
     leads,
     book,
@@ -167,6 +169,7 @@ pub fn Desk.settle(edit self, question: Question, outcome: Outcome) {
     and identical(settled.outcome, outcome)
 
   if not @book.settle(question, outcome) { panic("a question that was sent has one outcome") }
+  @planner.note(question, outcome)
 }
 
 // Ends the work early. Every lead gets the answers that are in, even if this pass hadn't come to

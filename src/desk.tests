@@ -1,5 +1,5 @@
 import random
-import ./samples { answer, helper, lead_with, pairs, question, three_helpers }
+import ./samples { answer, enter, helper, lead_with, pairs, question, three_helpers }
 
 fn desk_with(budget: Size, entered: [Str]) -> Desk {
   Desk.new(three_helpers(), entered.map(text => lead_with(text)), Ledger.new(budget), 10)
@@ -69,6 +69,46 @@ test "a lead that was passed over is taken up again once another's answer helps 
   expect desk.round() == "" and desk.leads[0].has("region") and desk.is_done()
 }
 
+// After a thousand misses, firms is so heavy that dear is worth its 10 cents.
+fn learning_desk(budget: Size, entered: [Str]) -> Desk {
+  var book = Ledger.new(budget)
+  for at in 0..1000 { enter(edit book, "firms", "domain={at}", answer("")) }
+  Desk.new(three_helpers(), entered.map(text => lead_with(text)), book, 10, learns: true)
+}
+
+test "with learning, the money that's held for a lead is its route's real price" {
+  (budget, spent) = each((14, 0), (15, 5))
+  var desk = learning_desk(budget, ["email=a", "domain=x"])
+  _ = desk.dispatch([true, true, true], helper => helper != 2)
+  expect desk.book.spent == spent
+}
+
+test "with learning, the last of the money still goes on a helper with a poor record" {
+  var desk = learning_desk(17, ["email=a", "email=b"])
+  expect desk.round() == "dear:a whois:b"
+  desk.settle(question("whois", "email=b"), answer("domain=y"))
+  expect desk.round() == "firms:y" and desk.book.spent == 17
+}
+
+test "with learning, a try counts from the next plan on, and not while it's out" {
+  config = Config {
+    wanted: ["size"],
+    helpers: [helper("cheap", "domain", "size", 20), helper("dear", "domain", "size", 21)],
+  }
+
+  entered = ["domain=a", "domain=b", "domain=c"].map(text => lead_with(text))
+  var desk = Desk.new(config, entered, Ledger.new(1000), 10, learns: true)
+  var free = 2
+  expect desk
+    .dispatch([true, true], _ => {
+      free -= 1
+      free >= 0
+    })
+    .all(order => order.helper == 0)
+  desk.settle(question("cheap", "domain=a"), :timed_out)
+  expect desk.round() == "dear:a dear:c"
+}
+
 fn some_fields(edit rng: random.Rng, count: Int, with_values: Bool) -> Text {
   var text = ""
   for _ in 0..count {
@@ -80,7 +120,10 @@ fn some_fields(edit rng: random.Rng, count: Int, with_values: Bool) -> Text {
 }
 
 // Plays the helpers, who answer in any order and with any fields. It keeps its own accounts.
-test "the rules hold whatever the helpers do, and a second run changes nothing" (seed: u32) {
+test "the rules hold whatever the helpers do, and a second run changes nothing" (
+  seed: u32,
+  learns: Bool,
+) {
   var rng = random.new(Int(seed)), config = Config { wanted: ["f0", "f1"], helpers: [] }
   for at in 0..5 {
     requires = "f{rng.below(5)}"
@@ -93,7 +136,7 @@ test "the rules hold whatever the helpers do, and a second run changes nothing" 
   (budget, at_once) = (rng.below(30), 1 + rng.below(8))
   in_service = List.filled(5, true)
 
-  var desk = Desk.new(config, entered, Ledger.new(budget), at_once)
+  var desk = Desk.new(config, entered, Ledger.new(budget), at_once, learns)
   var asked = Set<Question>(), awaited = List<Question>(), spent = 0
   while not desk.is_done() {
     for order in desk.dispatch(in_service, _ => awaited.size < 3) {
@@ -123,7 +166,7 @@ test "the rules hold whatever the helpers do, and a second run changes nothing" 
     expect planner.plan(lead, desk.book, in_service) is :finished | :over_budget(_) | :no_route
   }
 
-  var again = Desk.new(config, entered, desk.book, at_once)
+  var again = Desk.new(config, entered, desk.book, at_once, learns)
   expect again.dispatch(in_service, _ => true).is_empty() and again.is_done()
   expect again.leads == desk.leads
 }

@@ -1,4 +1,4 @@
-// leads LEADS --helpers FILE --budget CENTS --out FOLDER [--at-once N] [--report]
+// leads LEADS --helpers FILE --budget CENTS --out FOLDER [--at-once N] [--learn] [--report]
 //
 // Fills in the missing fields of the leads in a CSV file, by asking paid helpers.
 import children
@@ -49,6 +49,7 @@ data Options {
   budget: Cents,         // the most to spend, over all the runs that use this folder
   out: cli.File,         // the folder for the results and the journal
   at_once: AtOnce = 64,  // how many leads to work on at a time
+  learn: Bool,           // choose routes by how each helper has done
   report: Bool,          // print what each helper cost and found
 }
 
@@ -181,7 +182,7 @@ fn fill_in(options: Options) -> u8 {
   out = options.out.path()
   var (log, book) = open_journal(out, options.budget)
   var helpers = Pool.start(settings.helpers) catch e { fail Refused { reason: "{e}" } }
-  var work = Desk.new(settings, leads, book, options.at_once)
+  var work = Desk.new(settings, leads, book, options.at_once, options.learn)
 
   stopped_by = sockets.receive_signals([:int, :term, :hup], signals => {
     received = runner.run(edit work, edit helpers, edit log, signals)

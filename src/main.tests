@@ -337,7 +337,7 @@ table Cell | entered: Str {
 type SampleLeads = List<[Cell; 3]> where it.size <= 5
 type Seconds = u8 where it <= 8
 type AtMostThree = Int where 1 <= it <= 3
-data Run { more_cents: u8, at_once: AtMostThree, killed_after: Seconds? }
+data Run { more_cents: u8, at_once: AtMostThree, learns: Bool, killed_after: Seconds? }
 type Runs = List<Run> where it.size <= 3
 
 const sample_headings: List<Text> = ["id", "email", "domain", "size"]
@@ -392,7 +392,8 @@ test "the six rules hold for any leads, over runs that are killed" (
     var budget = 0
     for run in runs {
       budget += Int(run.more_cents) % 30
-      process = start_command("{command(budget)} --at-once {run.at_once}")
+      learn = if run.learns { " --learn" } else { "" }
+      process = start_command("{command(budget)} --at-once {run.at_once}{learn}")
       if run.killed_after is some(seconds) {
         if process.wait_for_exit(1s * Int(seconds) + 500ms) is none { process.signal(:kill) }
         expect process.wait_for_exit(1m) is not none

@@ -5,6 +5,9 @@ import ./leads { Lead, Question }
 import ./ledger { Ledger, Outcome }
 import ./routes { Offer, Route, Situation, Weight }
 
+// A search is soon out of date, so old ones aren't worth their memory.
+const max_searches = 4096
+
 pub type Learner {
   histories: Histories,
   // Weights keep changing, so only each situation's latest search is kept.
@@ -52,6 +55,7 @@ fn Learner.lightest(edit self, config: Config, situation: Situation, scores: [Sc
 
   lightest = routes.lightest(config.helpers, offers, weights, known, config.wanted)
     else panic("a lead with a cheapest route has a lightest one")
+  if @searches.size == max_searches { @searches.clear() }
   @searches[situation] = Searched { weights, lightest }
   lightest
 }

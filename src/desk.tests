@@ -109,6 +109,30 @@ test "with learning, a try counts from the next plan on, and not while it's out"
   expect desk.round() == "dear:a dear:c"
 }
 
+// cheap finds one company in five, and reliable finds them all.
+fn finished_with_6000_cents(learns: Bool) -> Int {
+  config = Config {
+    wanted: ["size"],
+    helpers: [helper("cheap", "domain", "size", 5), helper("reliable", "domain", "size", 10)],
+  }
+
+  entered = List.filled_by(3000, at => lead_with("domain={at}"))
+  var desk = Desk.new(config, entered, Ledger.new(6000), 16, learns)
+  while not desk.is_done() {
+    for order in desk.dispatch([true, true], _ => true) {
+      asked = order.ticket.question
+      is_found = order.helper == 1 or asked.fields[0].1.bytes.last() is some('0' | '5')
+      desk.settle(asked, answer(if is_found { "size=1" } else { "" }))
+    }
+  }
+
+  desk.leads.count(lead => lead.has("size"))
+}
+
+test "learning finishes nearly as many leads as leaving a poor helper out, which gives 600" {
+  expect finished_with_6000_cents(false) < 470 and finished_with_6000_cents(true) >= 590
+}
+
 fn some_fields(edit rng: random.Rng, count: Int, with_values: Bool) -> Text {
   var text = ""
   for _ in 0..count {

@@ -1,7 +1,7 @@
 #!/usr/bin/env python3
 # Runs many leads through the built program, $PROGRAM, and checks the results against the helpers'
 # own logs. To try a larger file, give the number of leads.
-import csv, json, os, subprocess, sys, time
+import csv, json, os, shutil, subprocess, sys, time
 
 COUNT = int(sys.argv[1]) if len(sys.argv) > 1 else 10_000
 
@@ -45,9 +45,9 @@ with open("leads.csv", "w", newline="") as file:
     writer.writerows(entered)
 
 
-def run(budget):
+def run(budget, *options):
     began = time.monotonic()
-    arguments = ["leads.csv", "--helpers", "helpers.json", "--budget", str(budget), "--out", "out"]
+    arguments = ["leads.csv", "--helpers", "helpers.json", "--budget", str(budget), "--out", "out", *options]
     summary = subprocess.run([os.environ["PROGRAM"], *arguments], stdout=subprocess.PIPE, text=True, check=True).stdout
     print(f"{time.monotonic() - began:.1f} s:", summary.replace("\n", "; "))
 
@@ -70,6 +70,15 @@ def run(budget):
             elif row[field]:
                 assert row[field] == answers[source, row[HELPERS[source][0]]][field]
 
+    report = []
+    for name, (_, _, cents) in HELPERS.items():
+        given = [found for asked, _, _, found in log if asked == name]
+        missed = given.count({})
+        cells = sum(row[f"source of {field}"] == name for row in finished + unfinished for field in ["domain", *WANTED])
+        report.append(f"{name}: asked {len(given)}, found {len(given) - missed}, missed {missed}, "
+                      f"unanswered 0, spent {len(given) * cents}c, cells {cells}")
+    assert summary.splitlines()[2:] == (report if "--report" in options else [])
+
     return finished, unfinished, bill
 
 
@@ -77,3 +86,11 @@ run(COUNT * 2)
 complete = run(COUNT * 100)
 assert all(row["why unfinished"].startswith("no route") for row in complete[1])
 assert run(COUNT * 100) == complete
+assert run(COUNT * 100, "--learn", "--report") == complete
+
+# In a new folder, learning finishes the same leads if there's enough money.
+shutil.rmtree("out")
+os.remove("asked")
+run(COUNT * 2, "--learn", "--report")
+learned = run(COUNT * 100, "--learn", "--report")
+assert [row["id"] for row in learned[0]] == [row["id"] for row in complete[0]]

@@ -34,6 +34,8 @@ pub fn Learner.choose(
   cheapest: Route,
   cents_left: Cents,
 ) -> Route {
+  claim result.cents == cheapest.cents or result.cents <= cents_left
+
   scores = config.helpers.map(helper => @histories.score(helper, lead))
   lightest = @lightest(config, situation, scores)
   var route = if lightest.cents <= cents_left { lightest } else { cheapest }

@@ -176,6 +176,14 @@ fn fill_in(options: Options) -> u8 {
   claim before publish(_, found, _) { last results.of returned made and found == made }
   claim if succeeds { publish returned _ }
 
+  // The report is about the same ledger as the summary, and the same leads as the results.
+  claim before reports.lines(_, reported, accounted) {
+    last publish(_, _, summarized) returned _
+      and identical(accounted, summarized)
+      and last results.of(shown, _, _) returned _
+      and identical(reported, shown.leads)
+  }
+
   settings = read_config(options.helpers.path())
   Sheet { columns, leads } = read_sheet(options.leads.path(), settings)
   prepare_folder(options) catch io.Error(e) { fail Refused { reason: "{e}" } }

@@ -136,6 +136,17 @@ pub fn Planner.plan(edit self, lead: Lead, book: Ledger, in_service: [Bool]) -> 
     at < @config.helpers.size and lead.is_subject_of(question, @config.helpers[at])
   }
 
+  // With or without learning, only the search by price can give up on a lead, and a route is only
+  // taken if the budget covers it.
+  claim if result is :no_route { last Planner.cheapest returned none }
+  claim if result is :over_budget(cents) {
+    last Planner.cheapest returned some(found)
+      and cents == found.cents
+      and cents > book.cents_left()
+  }
+
+  claim if result is :ask(_, _, cents) | :wait(cents) { cents <= book.cents_left() }
+
   if is_finished(lead, @config) { return :finished }
 
   // The lead's other columns can't affect its route, and would only make situations look different.

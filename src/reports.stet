@@ -1,8 +1,8 @@
 // What each helper was asked, what it cost and what came of it, over all of a folder's runs.
 import printf
 import ./config { Cents, Helper }
-import ./leads { Lead }
-import ./ledger { Ledger }
+import ./leads { Lead, Question }
+import ./ledger { Entry, Ledger }
 
 // `found` and `missed` count answers, by whether they have a field that this run lists.
 data Account {
@@ -15,23 +15,34 @@ data Account {
 
 // A line for each of these helpers, and then for each other name in the ledger.
 pub fn lines(helpers: [Helper], leads: [Lead], book: Ledger) -> List<Text> {
-  var accounts = accounts_of(helpers, book)
-  for lead in leads {
-    for _, value in lead.values {
-      if value.source is :helper(name) { accounts[name].cells += 1 }
-    }
-  }
-
-  removed = accounts.keys().filter(name => not helpers.any(helper => helper.name == name))
-  helpers.map(helper => full_line(helper.name, accounts[helper.name]))
-    + removed.sorted().map(name => short_line(name, accounts[name]))
+  accounts_of(helpers, leads, book).map((name, account) => {
+    is_listed = helpers.any(helper => helper.name == name)
+    if is_listed { full_line(name, account) } else { short_line(name, account) }
+  })
 }
 
-fn accounts_of(helpers: [Helper], book: Ledger) -> Map<Text, Account> {
+// They're in the report's order.
+fn accounts_of(helpers: [Helper], leads: [Lead], book: Ledger) -> Map<Text, Account> {
+  // The accounts add up to the summary's figures.
+  claim result.values().sum(account => account.spent) == book.spent
+  claim result.values().sum(account => account.asked) == book.entries.size
+
+  claim are_bills_for(result, book.entries.entry_list())
+
   var accounts = Map<Text, Account>()
-  for helper in helpers { accounts[helper.name] = Account {} }
-  for question, entry in book.entries {
-    edit account = accounts.get_or_insert(question.helper, Account {})
+  for name in names_of(helpers, book) {
+    invariant every _, account in accounts { account.asked == 0 and account.spent == 0 }
+
+    accounts[name] = Account {}
+  }
+
+  spec paid = book.entries.entry_list()
+  for at in 0..book.entries.size {
+    invariant are_bills_for(accounts, paid[..at])
+
+    question = book.entries.key_at(at)
+    entry = book.entries.value_at(at)
+    edit account = accounts[question.helper]
     account.asked += 1
     account.spent += entry.cents
     if entry.settled is some(settled)
@@ -41,7 +52,39 @@ fn accounts_of(helpers: [Helper], book: Ledger) -> Map<Text, Account> {
     }
   }
 
+  for lead in leads {
+    invariant are_bills_for(accounts, paid)
+
+    for _, value in lead.values {
+      invariant are_bills_for(accounts, paid)
+
+      if value.source is :helper(name) { accounts[name].cells += 1 }
+    }
+  }
+
   accounts
+}
+
+// Each account has just the questions under its name, at the prices that were charged, and together
+// they have them all.
+spec fn are_bills_for(accounts: Map<Text, Account>, paid: [MapEntry<Question, Entry>]) -> Bool {
+  accounts.values().sum(account => account.asked) == paid.size
+    and accounts.values().sum(account => account.spent) == paid.sum(one => one.value.cents)
+    and every name, account in accounts {
+      account.asked == paid.count(one => one.key.helper == name)
+        and account.spent
+          == paid.sum(one => if one.key.helper == name { one.value.cents } else { 0 })
+    }
+}
+
+fn names_of(helpers: [Helper], book: Ledger) -> List<Text> {
+  listed = helpers.map(helper => Text(helper.name))
+  var removed = Set<Text>()
+  for question, _ in book.entries {
+    if not listed.has(question.helper) { removed.add(question.helper) }
+  }
+
+  listed + removed.keys().sorted()
 }
 
 fn full_line(name: Str, account: Account) -> Text {

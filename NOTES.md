@@ -1,7 +1,11 @@
 # Notes
 
 ## Open questions
-None.
+- Should a miss that an earlier version got for `Acme.com` be asked again as `acme.com`? A vendor that
+  only knows the plain form might answer it. For now it isn't, since that would pay twice for one
+  company (rule 2).
+- Should a domain with nothing left in its plain form, such as `https://` or `www.`, be asked about at
+  all? A blank can't be sent (rule 1), so for now it has no plain form, and is sent as it's written.
 
 ## Rules that must always hold
 1. No helper is asked about a lead that lacks the fields that the helper requires.
@@ -18,12 +22,18 @@ None.
    changed.
 9. A run that ends by itself leaves no lead unfinished that still has a route whose real price the
    budget left covers. That holds with `--learn` too, and so do all of the rules above.
+10. A domain that has a plain form reaches a helper only in that form.
+11. Domains with different plain forms never share an answer.
 
 ## Other rules
 Money and routes
 - "The same question" is the same helper, by name, and the same values of its required fields,
   whichever lead they came from. So two leads at one company share one question and its answer. Space
-  around a value is ignored, but case isn't: `Acme.com` and `acme.com` are two questions.
+  around a value is ignored, and a `domain` goes by its plain form if it has one. Otherwise case
+  counts: `Acme` and `acme` are two companies.
+- A question that an earlier version asked about `www.Acme.com` is the question about `acme.com`,
+  whatever came of it. If it paid for several spellings, all of their answers are used, oldest first,
+  and each is still a question in the summary, the report and a helper's tries.
 - The budget and "never twice" last as long as the output folder does. A new folder starts afresh.
 - A charged question is never tried again or refunded, even if a crash meant that it never reached
   its helper. The lead goes another way.

@@ -2,6 +2,7 @@
 import json { Json }
 import unicode
 import ./config { Helper }
+import ./domains
 
 pub type Source = team | helper(Text)
 
@@ -14,6 +15,17 @@ pub data Value { text: Filled, source: Source }
 pub data Question { helper: Text, fields: List<(Text, Text)> }
 
 pub Question is Json
+
+// The question as it would be asked now. Earlier versions sent a domain as it was written.
+pub fn Question.as_sent(self) -> Question {
+  fields = @fields.map(((field, text)) => (field, sent_value(field, text)))
+  Question { helper: @helper, fields }
+}
+
+// What a helper gets for this value, which has no space around it.
+fn sent_value(field: Str, text: Str) -> Text {
+  if field == domains.field and domains.plain_form(text) is some(plain) { plain } else { text }
+}
 
 // The cells in columns that have no heading, by the column's position. They aren't fields.
 pub type Notes = Map<Size, Filled>

@@ -32,6 +32,8 @@ pub type Ledger {
   pub readonly spent: Cents = 0,
   pub readonly entries: Map<Question, Entry> = Map(),
   settled_count: Size = 0,
+  // For a question as it's sent now, where the entries are that spell its domain another way.
+  other_spellings: Map<Question, List<Size>> = Map(),
 }
   // All the questions together, answered or not, never cost more than the budget.
   claim @spent == @entries.values().sum(entry => entry.cents)
@@ -75,7 +77,20 @@ pub fn Ledger.is_awaiting_any(self) -> Bool {
   @settled_count < @entries.size
 }
 
+// The entries for a question that's in the form that's sent, however they spell its domain. There
+// are only several if an earlier version paid for each spelling.
+pub fn Ledger.entries_for(self, question: Question) -> List<read Entry> {
+  var found = List<read Entry>()
+  if @entries.get(question) is some(entry) { found.push(entry) }
+  if @other_spellings.get(question) is some(positions) {
+    for at in positions { found.push(@entries.value_at(at)) }
+  }
+
+  found
+}
+
 // Pays for a question. Returns none if it has been asked before, or the budget doesn't cover it.
+// Another spelling of it isn't refused, since an earlier version's journal may have both.
 pub fn Ledger.charge(edit self, question: Question, cents: Cents) -> Ticket? {
   claim (result is not none) == (not (old @entries).has(question) and old @spent + cents <= @budget)
   claim if result is some(ticket) {
@@ -92,6 +107,8 @@ pub fn Ledger.charge(edit self, question: Question, cents: Cents) -> Ticket? {
   claim @differs_only_in(question, old self)
 
   if @entries.has(question) or cents > @cents_left() { return none }
+  sent = question.as_sent()
+  if sent != question { @other_spellings.get_or_insert(sent, []).push(@entries.size) }
   @entries[question] = Entry { cents }
   @spent += cents
   Ticket { question, cents }

@@ -1,3 +1,5 @@
+import ./samples { question }
+
 fn about(domain: Str) -> Question { Question { helper: "firms", fields: [("domain", domain)] } }
 
 test "the budget can be spent to the last cent, and no further" {
@@ -32,4 +34,26 @@ test "a question is settled once, and only after it was asked" {
   ledger.abandon_awaited()
   expect ledger.entries[about("b")].settled == Settled { order: 0, outcome: :timed_out }
   expect ledger.entries[about("a")].settled == Settled { order: 1, outcome: :interrupted }
+}
+
+test "a question's entries are found however they spell its domain, and each stays charged" {
+  var ledger = Ledger.new(100)
+  for cents, domain in ["Acme.com", "shop.acme.com", "acme.com", "acme.com/a", "www.acme.com/"] {
+    expect ledger.charge(about(domain), cents) is not none
+  }
+
+  expect ledger.settle(about("Acme.com"), :timed_out)
+  found = ledger.entries_for(about("acme.com"))
+  expect found.map(entry => entry.cents).sorted() == [0, 2, 4]
+  expect found.count(entry => entry.settled is not none) == 1
+  expect ledger.entries_for(about("globex.com")).is_empty()
+  expect ledger.entries.size == 5 and ledger.spent == 10
+}
+
+test "another spelling only counts for the same helper, and the same other fields" {
+  var ledger = Ledger.new(0)
+  _ = ledger.charge(question("firms", "company=Acme domain=Acme.com"), 0)
+  expect ledger.entries_for(question("firms", "company=Acme domain=acme.com")).size == 1
+  expect ledger.entries_for(question("firms", "company=acme domain=acme.com")).is_empty()
+  expect ledger.entries_for(question("geo", "company=Acme domain=acme.com")).is_empty()
 }

@@ -85,7 +85,7 @@ pub fn Lead.question_for(self, helper: Helper) -> Question? {
   var fields = List<(Text, Text)>()
   for field in helper.requires {
     value = try @values.get(field)
-    fields.push((field, unicode.trim(value.text)))
+    fields.push((field, sent_value(field, unicode.trim(value.text))))
   }
 
   Question { helper: helper.name, fields }
@@ -98,7 +98,7 @@ pub spec fn Lead.is_subject_of(self, question: Question, helper: Helper) -> Bool
     and every at, field in helper.requires {
       @values.get(field) is some(value)
         and question.fields[at].0 == field
-        and question.fields[at].1 == unicode.trim(value.text)
+        and question.fields[at].1 == sent_value(field, unicode.trim(value.text))
         and not question.fields[at].1.is_empty()
     }
 }

@@ -80,6 +80,8 @@ pub fn Ledger.is_awaiting_any(self) -> Bool {
 // The entries for a question that's in the form that's sent, however they spell its domain. There
 // are only several if an earlier version paid for each spelling.
 pub fn Ledger.entries_for(self, question: Question) -> List<read Entry> {
+  from self
+
   var found = List<read Entry>()
   if @entries.get(question) is some(entry) { found.push(entry) }
   if @other_spellings.get(question) is some(positions) {

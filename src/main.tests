@@ -331,6 +331,7 @@ table Cell | entered: Str {
   plain    | "a"
   padded   | " a "
   capital  | "A"
+  website  | "http://WWW.a/"
   quoted   | "b,\"c\"\nd"
 }
 
@@ -360,6 +361,11 @@ fn check_results(entered: [List<Text>]) {
   expect ids.sorted() == entered.map(cells => cells[0])
 }
 
+// Of the sample values, these are the ones whose plain form is different.
+fn as_sent(field: Str, text: Str) -> Text {
+  if field == "domain" and text is "A" | "http://WWW.a/" | "http://www.a/" { "a" } else { text }
+}
+
 fn check_row(row: Map<Text, Text>, entered: [Text]) {
   for at, field in sample_headings + ["region"] {
     (text, source) = (row[field], row["source of {field}"])
@@ -368,7 +374,7 @@ fn check_row(row: Map<Text, Text>, entered: [Text]) {
     } else if source.is_empty() {
       expect text.is_empty()
     } else {
-      given = required_by(source).map(required => Text(row[required].trim()))
+      given = required_by(source).map(required => as_sent(required, row[required].trim()))
       expect text == signed(source, field, given) and Vendors.questions().has("{source} {given}")
     }
   }

@@ -2,7 +2,7 @@
 import ./config { Config, Helper }
 import ./leads { Lead, Question, Value }
 import ./learning { Learner }
-import ./ledger { Ledger, Outcome }
+import ./ledger { Entry, Ledger, Outcome }
 import ./routes { Offer, Route }
 
 part proofs/plans
@@ -41,6 +41,13 @@ pub fn is_finished(lead: Lead, config: Config) -> Bool {
 
 fn has_use_for(lead: Lead, helper: Helper) -> Bool {
   helper.supplies.any(field => not lead.has(field))
+}
+
+// What has been asked of the helper about this lead, however its domain was spelled.
+pub fn entries_about(lead: Lead, helper: Helper, book: Ledger) -> List<read Entry> {
+  from book
+
+  book.entries_for(lead.question_for(helper) else return [])
 }
 
 // Each value is as it was in `earlier`, or else names the helper that gave it. That helper lists
@@ -91,9 +98,10 @@ fn learn_oldest_answer(edit lead: Lead, config: Config, book: Ledger) -> Bool {
     invariant every answer in answers { is_answer_for(lead, answer.1, answer.2, config, book) }
 
     if not has_use_for(lead, helper) { continue }
-    entry = book.entries.get(lead.question_for(helper) else continue) else continue
-    if entry.settled is some(settled) and settled.outcome is :answered(fields) {
-      answers.push((settled.order, at, fields))
+    for entry in entries_about(lead, helper, book) {
+      if entry.settled is some(settled) and settled.outcome is :answered(fields) {
+        answers.push((settled.order, at, fields))
+      }
     }
   }
 
@@ -117,9 +125,10 @@ pub fn offers(lead: Lead, config: Config, book: Ledger, in_service: [Bool]) -> L
   var found = List<Offer>()
   for at, helper in config.helpers {
     if not has_use_for(lead, helper) { continue }
-    if lead.question_for(helper) is some(question) and book.entries.get(question) is some(entry) {
-      if entry.settled is none { found.push(Offer { helper: at, cents: 0 }) }
-    } else if in_service[at] {
+    asked = entries_about(lead, helper, book)
+    if asked.any(entry => entry.settled is none) {
+      found.push(Offer { helper: at, cents: 0 })
+    } else if asked.is_empty() and in_service[at] {
       found.push(Offer { helper: at, cents: helper.cents })
     }
   }
@@ -171,9 +180,7 @@ pub fn Planner.plan(edit self, lead: Lead, book: Ledger, in_service: [Bool]) -> 
 }
 
 fn is_awaited(lead: Lead, helper: Helper, book: Ledger) -> Bool {
-  lead.question_for(helper) is some(question)
-    and book.entries.get(question) is some(entry)
-    and entry.settled is none
+  entries_about(lead, helper, book).any(entry => entry.settled is none)
 }
 
 fn Planner.cheapest(edit self, situation: routes.Situation) -> Route? {

@@ -184,3 +184,26 @@ test "a learning planner does as the rules say, while questions come and go" (se
     }
   }
 }
+
+test "a lead waits for a question that's out about another spelling of its domain" {
+  var book = Ledger.new(100)
+  _ = book.charge(question("firms", "domain=x"), 5)
+  expect plan_for("domain=www.X", book) == :wait(0)
+}
+
+test "an earlier version's question about another spelling isn't asked again, whatever came of it" {
+  var book = Ledger.new(100)
+  outcome = each(answer(""), answer("size=1"), Outcome.timed_out, Outcome.interrupted)
+  enter(edit book, "firms", "domain=www.X", outcome)
+  expect plan_for("domain={each("www.X", "x", "X/")}", book) == :no_route
+  expect plan_for("domain=www2.X", book) == :ask(1, question("firms", "domain=www2.x"), 5)
+}
+
+test "the answers about every spelling are used, oldest first, and a miss hides none" {
+  var book = Ledger.new(0), lead = lead_with("domain={each("x", "X", "www.x", "http://x")}")
+  enter(edit book, "firms", "domain=X", answer(""))
+  enter(edit book, "firms", "domain=www.x", answer("size=first"))
+  enter(edit book, "firms", "domain=x", answer("size=second region=EU"))
+  catch_up(edit lead, three_helpers(), book)
+  expect lead.values["size"].text == "first" and lead.values["region"].text == "EU"
+}

@@ -37,3 +37,13 @@ test "each helper that failed a lead is named" {
   expect reason("email=a", book)
     == "no route to region: firms found no region; dear didn't answer in time"
 }
+
+test "of several spellings that were asked about, the reason tells of the one that went best" {
+  var book = Ledger.new(100)
+  enter(edit book, "firms", "domain=X", :timed_out)
+  expect reason("domain=x", book)?.contains("firms didn't answer in time") == true
+  enter(edit book, "firms", "domain=x", answer(""))
+  expect reason("domain=X", book)?.contains("firms found nothing") == true
+  enter(edit book, "firms", "domain=www.x", answer("size=1"))
+  expect reason("domain=x", book)?.contains("firms found no region") == true
+}

@@ -1,7 +1,7 @@
 #!/usr/bin/env python3
 # Runs many leads through the built program, $PROGRAM, and checks the results against the helpers'
 # own logs. To try a larger file, give the number of leads.
-import csv, json, os, shutil, subprocess, sys, time
+import csv, json, os, re, shutil, subprocess, sys, time
 
 COUNT = int(sys.argv[1]) if len(sys.argv) > 1 else 10_000
 
@@ -34,8 +34,17 @@ with open("helpers.json", "w") as file:
         for name, (field, supplies, cents) in HELPERS.items()
     ]}, file)
 
+# whois finds a domain as it's spelled in the e-mail address. The last has no plain form.
+SPELLINGS = ["c{}.com", "C{}.com", "www.c{}.com", "HTTPS://www.C{}.com/", "c{}.com/", "shop.c{}.com", "www.c{}.com/About"]
+
+
+def as_sent(field, value):
+    plain = re.fullmatch(r"(?:https?://)?(?:www\.)*([a-z0-9.-]+)/?", value.lower())
+    return plain[1] if plain and field == "domain" else value
+
+
 entered = [
-    dict(id=str(n), email="" if n % 50 == 0 else f"p{n}@c{n * 7919 % (COUNT // 3)}",
+    dict(id=str(n), email="" if n % 50 == 0 else f"p{n}@" + SPELLINGS[n // 2 % 7].format(n * 7919 % (COUNT // 3)),
          size=f' {n}, "about"' if n % 7 == 0 else "")
     for n in range(COUNT)
 ]
@@ -55,6 +64,7 @@ def run(budget, *options):
     answers = {(name, value): found for name, _, value, found in log}
     assert len(answers) == len(log), "a question was asked twice"
     assert all(field == HELPERS[name][0] and value for name, field, value, _ in log)
+    assert all(value == as_sent(field, value) for _, field, value, _ in log), "a domain wasn't plain"
     bill = sum(HELPERS[name][2] for name, *_ in log)
     assert bill <= budget and f"\n{bill}c of" in summary
 
@@ -68,7 +78,8 @@ def run(budget, *options):
             if own:
                 assert (row[field], source) == (own, "team")
             elif row[field]:
-                assert row[field] == answers[source, row[HELPERS[source][0]]][field]
+                required = HELPERS[source][0]
+                assert row[field] == answers[source, as_sent(required, row[required])][field]
 
     report = []
     for name, (_, _, cents) in HELPERS.items():

@@ -79,7 +79,7 @@ fn Desk.is_pass_over(self) -> Bool {
 pub fn Desk.dispatch(edit self, in_service: [Bool], reserve: fn(Size) -> Bool) -> List<Order> {
   // Each order is about one of the leads, is new, and has been charged. Nothing else has.
   claim every order in result {
-    @stands_behind(order) and not (old self).book.entries.has(order.ticket.question)
+    @stands_behind(order) and not (old self).book.has_asked(order.ticket.question)
   }
 
   claim every j in 0..result.size {
@@ -95,7 +95,7 @@ pub fn Desk.dispatch(edit self, in_service: [Bool], reserve: fn(Size) -> Bool) -
   while open.size < @at_once {
     invariant @book.follows((old self).book)
     invariant every order in orders {
-      @stands_behind(order) and not (old self).book.entries.has(order.ticket.question)
+      @stands_behind(order) and not (old self).book.has_asked(order.ticket.question)
     }
 
     invariant every j in 0..orders.size {
@@ -115,10 +115,11 @@ pub fn Desk.dispatch(edit self, in_service: [Bool], reserve: fn(Size) -> Bool) -
 }
 
 // The order is for a helper that the config has, about a lead that has all that the helper
-// requires, and is in the ledger at the helper's price.
+// requires, has any domain in its plain form, and is in the ledger at the helper's price.
 pub spec fn Desk.stands_behind(self, order: Order) -> Bool {
   @planner.config.helpers.get(order.helper) is some(helper)
     and (any lead in @leads { lead.is_subject_of(order.ticket.question, helper) })
+    and order.ticket.question.is_as_sent()
     and order.ticket.cents == helper.cents
     and @book.entries.get(order.ticket.question)?.cents == helper.cents
 }
@@ -142,7 +143,7 @@ fn Desk.advance(
   claim if result is :open(_, some(order)) {
     spec helper = @planner.config.helpers[order.helper]
     @leads[at].is_subject_of(order.ticket.question, helper)
-      and not (old self).book.entries.has(order.ticket.question)
+      and not (old self).book.has_asked(order.ticket.question)
       and @stands_behind(order)
       and @book.spent == (old self).book.spent + helper.cents
   } else {
@@ -155,6 +156,10 @@ fn Desk.advance(
     :wait(cents) => :open(cents, none)
     :ask(helper, question, cents) => {
       if held + cents > @book.cents_left() or not reserve(helper) { return :open(cents, none) }
+      if not @book.entries_for(question).is_empty() {
+        panic("a plan's question is new in any spelling")
+      }
+
       price = @planner.config.helpers[helper].cents
       ticket = @book.charge(question, price) else panic("a plan's question is new and affordable")
       :open(cents - price, Order { helper, ticket })

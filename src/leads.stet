@@ -18,13 +18,43 @@ pub Question is Json
 
 // The question as it would be asked now. Earlier versions sent a domain as it was written.
 pub fn Question.as_sent(self) -> Question {
+  claim @is_same_as(result)
+  claim every other: Question {
+    if other.is_as_sent() and @is_same_as(other) { other == result }
+  }
+
   fields = @fields.map(((field, text)) => (field, sent_value(field, text)))
   Question { helper: @helper, fields }
 }
 
 // What a helper gets for this value, which has no space around it.
 fn sent_value(field: Str, text: Str) -> Text {
-  if field == domains.field and domains.plain_form(text) is some(plain) { plain } else { text }
+  claim result == sent_form(field, text) and sent_form(field, result) == result
+  claim result.is_empty() == text.is_empty()
+
+  if field == domains.field and domains.plain_form(text) is some(plain) {
+    proof domains.plain_form_stays(text)
+    return plain
+  }
+
+  text
+}
+
+spec fn sent_form(field: [u8], text: [u8]) -> [u8] {
+  if field == "domain" and domains.has_plain_form(text) { domains.stripped(text) } else { text }
+}
+
+// If it has a domain that has a plain form, it has it in that form.
+pub spec fn Question.is_as_sent(self) -> Bool {
+  every pair in @fields { sent_form(pair.0, pair.1) == pair.1 }
+}
+
+// At most, they differ in how they spell a domain that has one plain form.
+pub spec fn Question.is_same_as(self, other: Question) -> Bool {
+  @helper == other.helper and @fields.size == other.fields.size and every at, pair in @fields {
+    pair.0 == other.fields[at].0
+      and sent_form(pair.0, pair.1) == sent_form(pair.0, other.fields[at].1)
+  }
 }
 
 // The cells in columns that have no heading, by the column's position. They aren't fields.
@@ -80,7 +110,7 @@ pub fn Lead.learn(edit self, helper: Helper, answer: Map<Text, Text>) {
 // Returns none if the lead lacks a field that the helper requires.
 pub fn Lead.question_for(self, helper: Helper) -> Question? {
   claim (result is not none) == helper.requires.all(field => @values.has(field))
-  claim if result is some(question) { @is_subject_of(question, helper) }
+  claim if result is some(question) { @is_subject_of(question, helper) and question.is_as_sent() }
 
   var fields = List<(Text, Text)>()
   for field in helper.requires {
@@ -92,13 +122,41 @@ pub fn Lead.question_for(self, helper: Helper) -> Question? {
 }
 
 // The question is for this helper, and has this lead's value of each required field, and no more.
+// A domain is in its plain form, if it has one.
 pub spec fn Lead.is_subject_of(self, question: Question, helper: Helper) -> Bool {
   question.helper == helper.name
     and question.fields.size == helper.requires.size
     and every at, field in helper.requires {
       @values.get(field) is some(value)
         and question.fields[at].0 == field
-        and question.fields[at].1 == sent_value(field, unicode.trim(value.text))
+        and question.fields[at].1 == sent_form(field, unicode.trim(value.text))
         and not question.fields[at].1.is_empty()
     }
+}
+
+// Domains with different plain forms never share an answer: no question in a ledger, from any
+// version, is taken to be about both of them.
+pub proof fn domains_stay_apart(
+  helper: Helper,
+  one: Lead,
+  other: Lead,
+  ones: Question,
+  others: Question,
+  asked: Question,
+) {
+  require any field in helper.requires { field == "domain" }
+  require one.is_subject_of(ones, helper), other.is_subject_of(others, helper)
+  require asked.is_same_as(ones), asked.is_same_as(others)
+  claim one.values.get("domain") is some(first) and other.values.get("domain") is some(second) and {
+    (a, b) = (unicode.trim(first.text), unicode.trim(second.text))
+    a == b
+      or (domains.has_plain_form(a)
+        and domains.has_plain_form(b)
+        and domains.stripped(a) == domains.stripped(b))
+  }
+
+  if one.values.get("domain") is some(value) { domains.plain_form_stays(unicode.trim(value.text)) }
+  if other.values.get("domain") is some(value) {
+    domains.plain_form_stays(unicode.trim(value.text))
+  }
 }

@@ -39,6 +39,20 @@ pub type Ledger {
   claim @spent == @entries.values().sum(entry => entry.cents)
   claim @spent <= @budget
   claim @settled_count == @entries.values().count(entry => entry.settled is not none)
+  // `other_spellings` has only entries for the same question, and leaves out none.
+  claim every question, positions in @other_spellings {
+    every at in positions {
+      at < @entries.size and @entries.keys()[at].is_same_as(question)
+    }
+  }
+  claim every at in 0..@entries.size {
+    every question: Question {
+      if question.is_as_sent() and @entries.keys()[at].is_same_as(question) {
+        @entries.keys()[at] == question
+          or (@other_spellings.get(question) is some(positions) and positions.has(at))
+      }
+    }
+  }
   claim every method { @follows(old self) }
 
 // The budget is the same, no question is forgotten or refunded, and no outcome has changed.
@@ -50,11 +64,22 @@ pub spec fn Ledger.follows(self, earlier: Ledger) -> Bool {
   }
 }
 
-// The question has been answered, and the answer gave this text for the field.
+// The question has been asked, with this spelling of its domain or another.
+pub spec fn Ledger.has_asked(self, question: Question) -> Bool {
+  any asked, _ in @entries { asked.is_same_as(question) }
+}
+
+pub spec fn Ledger.is_entry_for(self, question: Question, entry: Entry) -> Bool {
+  any asked, kept in @entries { asked.is_same_as(question) and identical(kept, entry) }
+}
+
+// Some spelling of the question has been answered, and the answer gave this text for the field.
 pub spec fn Ledger.has_answer(self, question: Question, field: Str, text: Str) -> Bool {
-  @entries.get(question) is some(entry)
-    and entry.settled is some(settled)
-    and settled.outcome.gives(field, text)
+  any asked, entry in @entries {
+    asked.is_same_as(question)
+      and entry.settled is some(settled)
+      and settled.outcome.gives(field, text)
+  }
 }
 
 pub spec fn Ledger.differs_only_in(self, question: Question, earlier: Ledger) -> Bool {
@@ -81,6 +106,9 @@ pub fn Ledger.is_awaiting_any(self) -> Bool {
 // are only several if an earlier version paid for each spelling.
 pub fn Ledger.entries_for(self, question: Question) -> List<read Entry> {
   from self
+
+  claim every entry in result { @is_entry_for(question, entry) }
+  claim if question.is_as_sent() { result.is_empty() == not @has_asked(question) }
 
   var found = List<read Entry>()
   if @entries.get(question) is some(entry) { found.push(entry) }

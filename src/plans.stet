@@ -142,7 +142,9 @@ pub fn Planner.plan(edit self, lead: Lead, book: Ledger, in_service: [Bool]) -> 
 
   // A helper is only asked about a lead that has all of its required fields.
   claim if result is :ask(at, question, _) {
-    at < @config.helpers.size and lead.is_subject_of(question, @config.helpers[at])
+    at < @config.helpers.size
+      and lead.is_subject_of(question, @config.helpers[at])
+      and question.is_as_sent()
   }
 
   // With or without learning, only the search by price can give up on a lead, and a route is only

@@ -44,6 +44,7 @@ pub fn run(
   while stopped_by is none {
     invariant identical(helpers.helpers, work.planner.config.helpers)
     invariant Journal.record.calls.size == collect.calls.size
+    invariant work.book.follows((old work).book)
 
     in_service = copy helpers.in_service
     orders = work.dispatch(in_service, helper => helpers.reserve(helper))
@@ -57,6 +58,8 @@ pub fn run(
   log.record(replies, [])
   Log.line("leads: waiting for the answers that are paid for (Ctrl-C gives them up)")
   while helpers.is_busy() {
+    invariant work.book.follows((old work).book)
+
     signal = wait(edit helpers, signals)
     log.record(collect(edit work, edit helpers), [])
     if signal is some(:int) { break }

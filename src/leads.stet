@@ -156,7 +156,4 @@ pub proof fn domains_stay_apart(
   }
 
   if one.values.get("domain") is some(value) { domains.plain_form_stays(unicode.trim(value.text)) }
-  if other.values.get("domain") is some(value) {
-    domains.plain_form_stays(unicode.trim(value.text))
-  }
 }

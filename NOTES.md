@@ -30,10 +30,11 @@ Money and routes
 - "The same question" is the same helper, by name, and the same values of its required fields,
   whichever lead they came from. So two leads at one company share one question and its answer. Space
   around a value is ignored, and a `domain` goes by its plain form if it has one. Otherwise case
-  counts: `Acme` and `acme` are two companies.
+  counts: `Acme` and `acme` as a `company` are two questions.
 - A question that an earlier version asked about `www.Acme.com` is the question about `acme.com`,
   whatever came of it. If it paid for several spellings, all of their answers are used, oldest first,
-  and each is still a question in the summary, the report and a helper's tries.
+  and each is still a question in the summary, the report and a helper's tries. A lead's reason tells
+  of the one that went best.
 - The budget and "never twice" last as long as the output folder does. A new folder starts afresh.
 - A charged question is never tried again or refunded, even if a crash meant that it never reached
   its helper. The lead goes another way.

@@ -1,0 +1,59 @@
+# Reviews
+
+## 2027-01-07, of c152b9d
+Everything below was seen in the built program, with real helpers.
+
+### What was tried
+- 300 random sets of helpers and leads, with mixed spellings, each run three times with a growing
+  budget, with and without `--learn`. They were checked against the helpers' own logs and a search of
+  every route. No repeat, overspending, false source, unused answer or missed route turned up.
+- Odd CSV, domains, replies and settings, a 5 MB question, and answers with 60,000 fields.
+- Helpers that hang, flood or quit. SIGKILL, nohup, a closed terminal, and Ctrl-C through `tee`.
+- Two runs at once, input from pipes, results as input, links, and a journal that's cut short, or
+  moved or replaced during a run. Folders written by the version before plain domains.
+- 200,000 leads (26 s), and up to 40 helpers with and without `--learn` (under 7 s).
+
+### Bugs
+**1. A paid reply that repeats a name is thrown away, and reported as a timeout.**
+- Input: one lead, `d0.com`, with `wanted` and `supplies` both `["size"]`. The helper replies at once
+  with `{"id":1,"fields":{"size":250,"name":"Acme","name":"Acme"}}`, as a row from a SQL join might be.
+- Right answer: the lead is finished, with size 250. The line is JSON with the question's id and a
+  `fields` object, and `size` is in no doubt. NOTES.md only ignores a line that lacks the id.
+- What it did: it logged that the output "isn't a reply to its question", waited the whole 30 seconds,
+  and gave the reason `v didn't answer in time`, which is false. The 5c is spent, the answer isn't in
+  the journal, and a rerun doesn't ask again. Five such replies take the helper out of service.
+- The same happens for a repeat inside a value that's otherwise ignored, as in `"x":{"a":1,"a":2}`.
+  It also happens for `"x":NaN`, which Python's `json.dumps` prints by default. That isn't JSON, so
+  refusing it may be fair, but the helper did answer in time.
+
+### For the owner to decide
+These follow the written rules, or are gaps that README.md or NOTES.md names. Each could hurt a user.
+
+1. **Should a helper that answers 98% of its questions go out of service?** Take 1,000 leads, a 1c
+   helper that hangs on every 50th, and a 25c fallback. With one copy the run costs 1,500c. With eight,
+   each copy ends up on a hang, and their timeouts come together as "five in a row". The run then cost
+   15,504c, with exit code 3. With no fallback, 604 leads were left unfinished. That was with 20 ms
+   answers, a 1 s start-up and a 5 s timeout. With a quick start-up and a 30 s timeout it cost 1,500c,
+   but still exited with 3.
+2. **Should ids be new in each run?** They start again at 1. A helper in front of a queue that
+   outlives a run can pass on a late reply from the run before. After a SIGKILL and a rerun, `d1.com`
+   was finished with the answer about `d0.com`, which is what rule 6 of NOTES.md is meant to stop.
+3. **Should an old miss for another spelling block the plain form?** An earlier version missed on
+   `https://www.acme.com/`, at a vendor that knows `acme.com`. Now even a new lead `acme.com` gets
+   "found nothing" in that folder. So the ticket's own list only gains those answers in a new folder,
+   where everything is paid for again. This is the first open question in NOTES.md.
+4. **Should an old answer about the plain form beat an older one about another spelling?** An earlier
+   version got the company `Acme Hosting` for `www.acme.com`, and then `Acme` for `acme.com`, which
+   led to a size. Now both leads get `Acme Hosting`, which doesn't. So the finished lead `acme.com`
+   moved to unfinished.csv and lost its size, with no warning. README.md only says that a value may
+   change.
+5. **Should a question that no helper read be lost for good?** A helper that exits after each answer
+   lost 10 leads of 20, with exit code 0. So did one that says it's ready and then exits. With 20
+   copies that quit after a second, 24 of 40 leads were charged, and stayed unfinished once the helper
+   was mended.
+6. **Should `https://` or `www.` alone be asked about?** Each is paid for, and all the leads that have
+   it share its answer. This is the second open question in NOTES.md.
+7. **A folder that's put back from an older copy forgets what was spent since.** Helpers were asked
+   60c of questions under a budget of 40c, with no warning.
+8. **Many interlinked helpers are slow.** 100 helpers over 40 fields, with 200 leads, hadn't finished
+   after 100 seconds.

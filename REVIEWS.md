@@ -11,7 +11,8 @@ Everything below was seen in the built program, with real helpers.
 - Helpers that hang, flood or quit. SIGKILL, nohup, a closed terminal, and Ctrl-C through `tee`.
 - Two runs at once, input from pipes, results as input, links, and a journal that's cut short, or
   moved or replaced during a run. Folders written by the version before plain domains.
-- 200,000 leads (26 s), and up to 40 helpers with and without `--learn` (under 7 s).
+- 200,000 leads with two helpers (26 s). 10 to 40 helpers on 500 to 2,000 leads, with and without
+  `--learn` (under 7 s).
 
 ### Bugs
 **1. A paid reply that repeats a name is thrown away, and reported as a timeout.**

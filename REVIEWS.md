@@ -58,3 +58,59 @@ These follow the written rules, or are gaps that README.md or NOTES.md names. Ea
    60c of questions under a budget of 40c, with no warning.
 8. **Many interlinked helpers are slow.** 100 helpers over 40 fields, with 200 leads, hadn't finished
    after 100 seconds.
+
+## 2027-01-07, of ac8f8e0
+A second look at the same code, where the first didn't go. All of it was seen in the built program.
+
+### What was tried
+- 400 random setups whose helpers hang, crash, print too long a line or a stale reply, or never get
+  ready. Each was run four times, with `--report` and sometimes `--learn`, and about a quarter of the
+  runs were ended by SIGINT, SIGTERM, SIGHUP or SIGKILL. Against the helpers' logs and a search of
+  every route, there was no repeat, overspending, false source, changed value, missed route, wrong
+  price in a reason or wrong count in the report.
+- Closed standard streams, an ignored SIGCHLD, `timeout`, limits on open files and file size, and 300
+  copies. A second run during shutdown, and a folder that's touched, linked or moved during a run.
+- Helpers that stop themselves, close their output, leave a daemon, run on a terminal or ask for a
+  password. Lines at `max_line_bytes` (the line break counts), and budgets and prices up to 2^63 − 1.
+- CSV with bare CRs, semicolons or stray quotes. 50,000 leads with 200 columns (40 s, and 1.5 GB for a
+  70 MB file).
+
+### Bugs
+No new one. Bug 1 above is still open, and two more inputs get its false `didn't answer in time`: a
+reply with a Latin-1 byte in a field that isn't used, and one whose id is written `"1"` or `2.0`.
+
+### For the owner to decide
+These go on from the eight above, worst first.
+
+9. **Should an answer's field names be matched whatever their case, as headings are?** A helper replied
+   `{"Size":250,"employeeCount":250}` to each of 200 leads. The whole 1,000c went on `found nothing`,
+   with exit code 0 and no warning. The values are in the journal, but can't be had: `supplies` refuses
+   `Size`, `employeecount` doesn't match, and the mended helper isn't asked again. README.md says that
+   a field that's added later is filled from the old answers.
+10. **Should an echo of the question count as a miss?** A helper that's run on a terminal, as by
+    `script -qfc "python3 v.py" /dev/null`, echoes each question, which has the id and `fields`. All 20
+    leads were charged and got `found nothing` for good, though the helper answered each with a size.
+    The exit code was 0, with one line about ignored output. A miss is never a failure, so only the
+    budget or the end of the list stops it.
+11. **Should spare copies that never get ready take a working helper out of service?** A 1c helper with
+    `says_ready` has two seats at its vendor, answers in 0.2 s and has a 2 s timeout. With two copies,
+    100 leads cost 100c. With eight, the six that waited for a seat were late together. The helper had
+    answered every question, but a 25c fallback got the other 82 leads, for 2,068c in all. Unlike point
+    1, no question failed.
+12. **Should a full standard error cost answers?** Eight copies each logged 1 KB a question, into a
+    pipe that nobody read for 4 s, as with `2>&1 | less`. The timeout was 1 s. Eight paid questions
+    were lost, and the helper went out of service with 436 of 500 leads unfinished.
+13. **Should a run that can't write its journal wait for the answers that are out?** With a limit on
+    file size in place of a full disk, it exited with 1 at once. After a rerun, 8 of 100 leads were
+    paid for and unfinished for good, one for each copy.
+14. **Should lists and `true` or `false` be kept in the journal?** `{"size":["a"],"public":true}` is
+    saved as an empty answer, with no warning, so what was paid for can never be recovered. NOTES.md
+    says that they're ignored, but README.md says that the journal holds every value of an answer.
+15. **Should a `'` go inside a value?** A helper's `"Makes:\n- anvils\n- rockets"` comes out with
+    `'- anvils` and `'- rockets`, and `a,+b` as `a,'+b`. That guards a spreadsheet that's set to another
+    separator, but an import keeps the marks. NOTES.md only tells of one in front.
+16. **Should the results keep the leads file's byte-order mark?** It's dropped. `stet doc
+    csv.Writer.for_people` says that Excel then shows letters such as the ü in `Müller` wrongly. I had
+    no Excel to try.
+17. **Should leads that wait on one shared question fill `--at-once`?** 8,000 leads at 100 companies,
+    with 16 copies of a 0.2 s helper, took 1.9 s shuffled and 20.6 s sorted by company.

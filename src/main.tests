@@ -929,3 +929,77 @@ test "a folder from before plain forms keeps its answers and its bill, and pays 
     }
   })
 }
+
+// Each reply is a program, the value that it's asked about, and its `fields` just as they're
+// written. Any other question is a miss.
+fn play_written(name: Str, replies: [(Str, Str, Str)]) -> u8 {
+  io.each_stdin_line(line => {
+    asked = json.parse(line)
+    value = asked.at("fields").decode<Map<Text, Text>>().values().join(" ")
+    Vendors.receive(name, value)
+    fields = replies.first_where(reply => reply.0 == name and reply.1 == value)?.2 else "\{}"
+    io.write_stdout("\{\"id\":{asked.at("id").int()},\"fields\":{fields}}\n")
+  }) catch _ {
+    return 1
+  }
+
+  0
+}
+
+fn with_written(replies: [(Str, Str, Str)], scene: fn()) {
+  scenarios.run(main, autostart: false, other_programs: name => play_written(name, replies), scene)
+}
+
+// whois finds a domain's company for 1c, and firms finds the wanted fields of a company for 10c.
+fn write_company_helpers(wanted: Str = all_three) {
+  whois = helper_entry("whois", "domain", "company", 1)
+  firms = helper_entry("firms", "company", wanted, 10)
+  names = json.encode(wanted.words().map(field => Text(field)))
+  write_file("helpers.json", "\{\"wanted\": {names}, \"helpers\": [{whois}, {firms}]}")
+}
+
+test "an answer's names are matched whatever their case, and one that's written exactly stands" {
+  replies: [(Str, Str, Str)] = [
+    ("whois", "a.com", `{"Company":"Wrong","company":"Acme"}`),
+    ("whois", "b.com", `{"company":" ","Company":"Acme","COMPANY":"Wrong"}`),
+    ("firms", "Acme", `{"Size":250," INDUSTRY ":"Energy","employeeCount":250}`),
+  ]
+
+  with_written(replies, () => {
+    write_leads(["domain", "a.com", "b.com"])
+    write_company_helpers("size industry employeecount")
+    for _ in 0..2 {
+      expect_printed("{command(100)} --report", [
+        "2 finished, 0 unfinished",
+        "12c of 100c spent on 3 questions",
+        "whois: asked 2, found 2, missed 0, unanswered 0, spent 2c, cells 2",
+        "firms: asked 1, found 1, missed 0, unanswered 0, spent 10c, cells 6",
+      ])
+    }
+  })
+}
+
+// The version that didn't match capitals wrote this, and called both answers misses.
+const journal_with_capitals = `4329f6c9 {"settled":[],`
+  + `"asked":[{"question":{"helper":"firms","fields":[["domain","a.com"]]},"cents":5}]}`
+  + "\n"
+  + `279072ac {"settled":[{"question":{"helper":"firms","fields":[["domain","a.com"]]},`
+  + `"outcome":{"answered":{"Size":"250","Industry":"Energy","REGION":"EMEA"}}}],`
+  + `"asked":[{"question":{"helper":"firms","fields":[["domain","b.com"]]},"cents":5}]}`
+  + "\n"
+  + `eaebfbce {"settled":[{"question":{"helper":"firms","fields":[["domain","b.com"]]},`
+  + `"outcome":{"answered":{"Size":"250","Industry":"Energy","REGION":"EMEA"}}}],"asked":[]}`
+  + "\n"
+
+test "answers with capitals that are already in the journal are used at no cost" {
+  with_leads("domain\na.com\nb.com\n", () => {
+    write_helpers([("firms", all_three, 5)])
+    write_file("out/leads.journal", journal_with_capitals)
+    expect_printed("{command(100)} --report", [
+      "2 finished, 0 unfinished",
+      "10c of 100c spent on 2 questions",
+      "firms: asked 2, found 2, missed 0, unanswered 0, spent 10c, cells 6",
+    ])
+    expect Vendors.bill() == 0
+  })
+}

@@ -931,13 +931,15 @@ test "a folder from before plain forms keeps its answers and its bill, and pays 
 }
 
 // Each reply is a program, the value that it's asked about, and its `fields` just as they're
-// written. Any other question is a miss.
+// written. "*" is any value, and any other question is a miss.
 fn play_written(name: Str, replies: [(Str, Str, Str)]) -> u8 {
   io.each_stdin_line(line => {
     asked = json.parse(line)
     value = asked.at("fields").decode<Map<Text, Text>>().values().join(" ")
     Vendors.receive(name, value)
-    fields = replies.first_where(reply => reply.0 == name and reply.1 == value)?.2 else "\{}"
+    fields = replies.first_where(
+      reply => reply.0 == name and (reply.1 == value or reply.1 == "*")
+    )?.2 else "\{}"
     io.write_stdout("\{\"id\":{asked.at("id").int()},\"fields\":{fields}}\n")
   }) catch _ {
     return 1
@@ -1001,5 +1003,45 @@ test "answers with capitals that are already in the journal are used at no cost"
       "firms: asked 2, found 2, missed 0, unanswered 0, spent 10c, cells 6",
     ])
     expect Vendors.bill() == 0
+  })
+}
+
+table Naming | written: Str   | is_match: Bool {
+  exact      | "größe"        | true
+  capital    | "Größe"        | true
+  shouted    | "GRÖßE"        | true
+  spaced     | "\u{a0}größe " | true
+  both       | " GrößE"       | true
+  another    | "Größen"       | false
+}
+
+// Whether each name has a value, which is then the name of its case. If cheap's answers weren't
+// hits, learning would turn to premium at the fourth lead.
+test "however an answer's names are written, it counts for leads, the report and learning" (
+  has_value: Map<Naming, Bool>,
+) {
+  set_time_limit(120s)
+  given = has_value.map((naming, is_given) => {
+    "{json.quote(naming.written)}:{json.quote(if is_given { naming.name } else { " " })}"
+  })
+
+  matches = has_value.keys().filter(naming => naming.is_match and has_value[naming])
+  standing: Naming? = if matches.has(:exact) { :exact } else { matches.first() }
+
+  fields = "\{{given.join(",")}}"
+  with_written([("cheap", "*", fields)], () => {
+    entries = [helper_entry("cheap", "id", "größe", 4), helper_entry("premium", "id", "größe", 5)]
+    write_file("helpers.json", "\{\"wanted\": [\"größe\"], \"helpers\": [{entries.join(",")}]}")
+    for count in [4, 6] {
+      write_leads(["id", List.filled_by(count, at => "{at}").join("\n")])
+      printed = run_command("{command(100)} --at-once 1 --learn --report").stdout
+      if standing is some(naming) {
+        expect rows("finished") == List.filled_by(count, at => "{at},{naming.name},team,cheap")
+        expect printed.contains("cheap: asked {count}, found {count},")
+        expect printed.contains("premium: asked 0,")
+      } else {
+        expect rows("finished").is_empty() and printed.contains("cheap: asked {count}, found 0,")
+      }
+    }
   })
 }

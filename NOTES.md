@@ -24,6 +24,7 @@
    budget left covers. That holds with `--learn` too, and so do all of the rules above.
 10. A domain that has a plain form reaches a helper only in that form.
 11. Domains with different plain forms never share an answer.
+12. A value in an accepted reply is used whatever the case of its name.
 
 ## Other rules
 Money and routes
@@ -77,6 +78,9 @@ Values
 - A heading is matched to a field whatever its case and the space around it. Two headings for one
   field, a heading that the results need, or a row of the wrong length stops the run before it begins.
 - An empty line in the leads file isn't a lead, but a row of blank cells is.
+- An answer's names are matched to fields as headings are, even if it's already in the journal, and
+  for `--report` and `--learn` too. If several names with a value match one field, one that's written
+  exactly as the field stands, and otherwise the first. The journal keeps them as they were written.
 - Where helpers disagree, the answer that came first stands.
 - An answer's strings and numbers are values, without the space around them. Blanks and other JSON
   values are ignored. A helper "found nothing" if its answer has no field in this run's `supplies`.

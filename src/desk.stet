@@ -171,10 +171,11 @@ pub fn Desk.settle(edit self, question: Question, outcome: Outcome) {
   // The outcome is entered under this question, and under no other.
   claim @book.differs_only_in(question, (old self).book)
   claim @book.entries.get(question)?.settled is some(settled)
-    and identical(settled.outcome, outcome)
+    and settled.outcome.is_entered_for(outcome)
 
   if not @book.settle(question, outcome) { panic("a question that was sent has one outcome") }
-  @planner.note(question, outcome)
+  entered = @book.entries[question].settled else panic("it has just been settled")
+  @planner.note(question, entered.outcome)
 }
 
 // Ends the work early. Every lead gets the answers that are in, even if this pass hadn't come to

@@ -103,7 +103,8 @@ pub fn open(path: Path, mark_path: Path, budget: Cents) -> (Journal, Ledger) {
     every question: Question {
       every outcome: Outcome {
         if has_outcome(result.0.contents(), question, outcome) {
-          result.1.entries.get(question)?.settled?.outcome == outcome
+          result.1.entries.get(question)?.settled is some(settled)
+            and settled.outcome.is_entered_for(outcome)
         }
       }
     }
@@ -113,7 +114,10 @@ pub fn open(path: Path, mark_path: Path, budget: Cents) -> (Journal, Ledger) {
   claim if succeeds {
     every question, entry in result.1.entries {
       if entry.settled is some(settled) and settled.outcome is :answered(_) {
-        has_outcome(result.0.contents(), question, settled.outcome)
+        any given: Outcome {
+          has_outcome(result.0.contents(), question, given)
+            and settled.outcome.is_entered_for(given)
+        }
       }
     }
   }
@@ -367,7 +371,7 @@ spec fn has_charges(book: Ledger, charges: [Charge]) -> Bool {
 spec fn has_replies(book: Ledger, replies: [Reply]) -> Bool {
   every reply in replies {
     book.entries.get(reply.question)?.settled is some(settled)
-      and identical(settled.outcome, reply.outcome)
+      and settled.outcome.is_entered_for(reply.outcome)
   }
 }
 
@@ -381,6 +385,6 @@ spec fn has_only_answers_from(book: Ledger, batches: [Batch]) -> Bool {
 
 spec fn Batch.has_reply(self, question: Question, outcome: Outcome) -> Bool {
   any reply in @settled {
-    reply.question == question and identical(reply.outcome, outcome)
+    reply.question == question and outcome.is_entered_for(reply.outcome)
   }
 }

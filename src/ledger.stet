@@ -1,5 +1,6 @@
 // Every question that has been paid for, and what came of it.
 import json { Json }
+import ./answers
 import ./config { Cents }
 import ./leads { Question }
 
@@ -14,11 +15,28 @@ pub spec fn Outcome.gives(self, field: Str, text: Str) -> Bool {
   self is :answered(fields) and fields.get(field) == text
 }
 
+// It's the outcome that was given, with an answer's names matched to fields.
+pub spec fn Outcome.is_entered_for(self, given: Outcome) -> Bool {
+  opaque
+  if given is :answered(named) {
+    self is :answered(fields) and answers.is_matched_form_of(fields, named)
+  } else {
+    self == given
+  }
+}
+
+pub proof fn equal_outcomes_enter_alike(entered: Outcome, one: Outcome, other: Outcome) {
+  about entered.is_entered_for(one), entered.is_entered_for(other)
+
+  claim if one == other and entered.is_entered_for(one) { entered.is_entered_for(other) }
+}
+
+// An answer has its names as the helper wrote them, here and in the journal.
 pub data Reply { question: Question, outcome: Outcome }
 
 pub Reply is Json
 
-// `order` counts the questions that were settled before this one.
+// `order` counts the questions that were settled before this one. An answer's names are fields.
 pub data Settled { order: Size, outcome: Outcome }
 
 // `settled` is none while the answer is awaited.
@@ -145,7 +163,7 @@ pub fn Ledger.charge(edit self, question: Question, cents: Cents) -> Ticket? {
 }
 
 // Returns false, and changes nothing, unless this question's answer was being awaited.
-pub fn Ledger.settle(edit self, question: Question, take outcome: Outcome) -> Bool {
+pub fn Ledger.settle(edit self, question: Question, outcome: Outcome) -> Bool {
   claim result == ((old @entries).get(question) is some(entry) and entry.settled is none)
   claim result or identical(self, old self)
 
@@ -153,14 +171,20 @@ pub fn Ledger.settle(edit self, question: Question, take outcome: Outcome) -> Bo
   claim if result {
     @entries.get(question) is some(entry)
       and entry.settled is some(settled)
-      and identical(settled.outcome, old outcome)
+      and settled.outcome.is_entered_for(outcome)
   }
 
   claim @differs_only_in(question, old self) and @spent == old @spent
 
   entry = @entries.get(question) else return false
   if entry.settled is not none { return false }
-  settled = Settled { order: @settled_count, outcome }
+  entered: Outcome = if outcome is :answered(given) {
+    :answered(answers.by_field(given))
+  } else {
+    outcome
+  }
+
+  settled = Settled { order: @settled_count, outcome: entered }
   @entries[question] = Entry { cents: entry.cents, settled }
   @settled_count += 1
   true

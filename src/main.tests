@@ -931,7 +931,7 @@ test "a folder from before plain forms keeps its answers and its bill, and pays 
 }
 
 // Each reply is a program, the value that it's asked about, and its `fields` just as they're
-// written. "*" is any value, and any other question is a miss.
+// written, or else "hang". "*" is any value, and any other question is a miss.
 fn play_written(name: Str, replies: [(Str, Str, Str)]) -> u8 {
   io.each_stdin_line(line => {
     asked = json.parse(line)
@@ -940,6 +940,7 @@ fn play_written(name: Str, replies: [(Str, Str, Str)]) -> u8 {
     fields = replies.first_where(
       reply => reply.0 == name and (reply.1 == value or reply.1 == "*")
     )?.2 else "\{}"
+    if fields == "hang" { _ = tasks.sleep(1h) }
     io.write_stdout("\{\"id\":{asked.at("id").int()},\"fields\":{fields}}\n")
   }) catch _ {
     return 1
@@ -1043,5 +1044,78 @@ test "however an answer's names are written, it counts for leads, the report and
         expect rows("finished").is_empty() and printed.contains("cheap: asked {count}, found 0,")
       }
     }
+  })
+}
+
+const all_found = `{"size":250,"industry":"Energy","region":"EMEA"}`
+
+// cheap costs 1c and has two seconds to answer, and dear costs 25c.
+fn write_cheap_and_dear(copies: Int, says_ready: Bool = false) {
+  cheap = samples.helper("cheap", "domain", all_three, 1)
+  write_entries([
+    json.encode(config.Helper { ..cheap, copies, says_ready, timeout: 2s }),
+    helper_entry("dear", "domain", all_three, 25),
+  ])
+}
+
+// Six copies of cheap hang on the domains h1 to h6, and answer about any others.
+fn with_hangs(domains: Str, scene: fn()) {
+  var replies: List<(Str, Str, Str)> = []
+  for domain in "h1 h2 h3 h4 h5 h6".words() { replies.push(("cheap", domain, "hang")) }
+  with_written(replies + [("cheap", "*", all_found), ("dear", "*", all_found)], () => {
+    write_leads(["domain", domains.replace(" ", "\n")])
+    write_cheap_and_dear(copies: 6)
+    scene()
+  })
+}
+
+test "copies that hang while another answers don't take their helper out of service" {
+  with_hangs("h1 h2 h3 h4 h5 g1 g2 h6 g3 g4 g5 g6", () => {
+    expect_printed("{command(1000)} --report", [
+      "12 finished, 0 unfinished",
+      "162c of 1000c spent on 18 questions",
+      "cheap: asked 12, found 6, missed 0, unanswered 6, spent 12c, cells 18",
+      "dear: asked 6, found 6, missed 0, unanswered 0, spent 150c, cells 18",
+    ])
+  })
+}
+
+test "a helper whose copies all hang still goes out of service" {
+  with_hangs("h1 h2 h3 h4 h5 h6", () => {
+    result = run_command("{command(1000)} --report")
+    expect result.exit_code == 3 and result.stderr.contains("cheap is out of service")
+    expect result.stdout
+      == "6 finished, 0 unfinished\n156c of 1000c spent on 12 questions\n"
+        + "cheap: asked 6, found 0, missed 0, unanswered 6, spent 6c, cells 0\n"
+        + "dear: asked 6, found 6, missed 0, unanswered 0, spent 150c, cells 18\n"
+  })
+}
+
+// The vendor has one seat, so only the first copy of cheap ever gets ready.
+fn play_seated(name: Str) -> u8 {
+  if name == "dear" { return play_written(name, [("dear", "*", all_found)]) }
+  if Vendors.start_copy() > 0 { _ = tasks.sleep(1h) }
+  io.write_stdout(ready_line) catch _ { return 1 }
+  io.each_stdin_line(line => {
+    id = json.parse(line).at("id").int()
+    _ = tasks.sleep(250ms)
+    io.write_stdout("\{\"id\":{id},\"fields\":{all_found}}\n{ready_line}")
+  }) catch _ {
+    return 1
+  }
+
+  0
+}
+
+test "spare copies that never get ready don't take a working helper out of service" {
+  scenarios.run(main, autostart: false, other_programs: play_seated, () => {
+    write_domains(14)
+    write_cheap_and_dear(copies: 8, says_ready: true)
+    expect_printed("{command(1000)} --report", [
+      "14 finished, 0 unfinished",
+      "14c of 1000c spent on 14 questions",
+      "cheap: asked 14, found 14, missed 0, unanswered 0, spent 14c, cells 42",
+      "dear: asked 0, found 0, missed 0, unanswered 0, spent 0c, cells 0",
+    ])
   })
 }

@@ -318,3 +318,135 @@ test "a copy whose short timeout runs out as the pool starts is late, and hasn't
   var pool = announcing_pool([:sleep(200ms), :stdout(ready), :read_to_end], timeout: 100ms)
   expect not pool.send_when_ready("a")
 }
+
+// One question, which goes to a copy of its own. The times are in seconds.
+data Turn { after_previous: Few, takes: Few, ending: Ending }
+type Few = Int where 0 <= it <= 4
+type Ending = finds | misses | garbles | quits | hangs
+type Turns = List<Turn> where 1 <= it.size <= 12
+
+data Span { sent: Duration, ended: Duration, is_answered: Bool }
+
+const turn_timeout = 10s
+
+// The odd milliseconds keep any two things from happening at once.
+fn spans_of(turns: [Turn]) -> List<Span> {
+  var sent = 0s
+  turns.map(turn => {
+    sent += 1s * turn.after_previous + 10ms
+    takes = if turn.ending is :hangs { turn_timeout } else { 1s * turn.takes + 5ms }
+    Span { sent, ended: sent + takes, is_answered: turn.ending is :finds | :misses }
+  })
+}
+
+fn script_for(id: Int, ending: Ending, takes: Duration) -> Script {
+  last: ScriptStep = match ending {
+    :finds => :stdout("{reply(id, 10)}\n")
+    :misses => :stdout("\{\"id\":{id},\"fields\":\{}}\n")
+    :garbles => :stdout("\{\"id\":{id}}\n")
+    :quits => :stdout("")
+    :hangs => :sleep(1h)
+  }
+
+  Script { steps: [:read_until("\n"), :sleep(takes), last] }
+}
+
+// Straight from the rule in NOTES.md. Returns none if the helper goes out of service.
+fn failures_after(spans: [Span]) -> Int? {
+  var count = 0
+  for span in spans.sorted_by(span => span.ended) {
+    if span.is_answered {
+      count = 0
+    } else if not spans.any(other => other.is_answered and span.sent < other.ended < span.ended) {
+      count += 1
+      if count == 5 { return none }
+    }
+  }
+
+  count
+}
+
+test "however questions overlap, a failure counts just if no other copy answered in the meantime" (
+  turns: Turns,
+) {
+  sim.set_max_delay(0ms)
+  spans = spans_of(turns)
+  for at, span in spans {
+    Exec.register_once("firms", script_for(at + 1, turns[at].ending, span.ended - span.sent))
+  }
+
+  firms = helper("firms", "domain", "size", 1)
+  var pool = Pool.start([Helper { ..firms, copies: turns.size, timeout: turn_timeout }])
+  began = Clock.monotonic()
+  for at, span in spans {
+    pool.work_for(span.sent - (Clock.monotonic() - began))
+    if pool.in_service[0] { pool.send("{at}") }
+  }
+
+  _ = pool.outcomes()
+  expected = failures_after(spans)
+  expect pool.in_service == [expected is not none]
+  if expected is some(count) { expect pool.failures_in_a_row == [count] }
+}
+
+fn Pool.work_for(edit self, time: Duration) {
+  tasks.limit_waits(
+    time,
+    () => while not tasks.is_canceled() {
+      @wait()
+      _ = @take_replies()
+    },
+  )
+}
+
+test "a copy that doesn't get ready has only failed if no other copy answered in the meantime" {
+  (last_words, failures) = each((reply(1, 10), 0), (`{"id":1,"fields":{}}`, 0), (`{"id":1}`, 2))
+  spare = Script { steps: [:sleep(each(5s, 1h))] }
+  Exec.register_once("firms", spare)
+  Exec.register_once("firms", Script {
+    steps: [:stdout(ready), :read_until("\n"), :sleep(1s), :stdout("{last_words}\n")],
+  })
+
+  // No copy that's started later gets ready or ends while the first spare is watched.
+  var pool = announcing_pool([:sleep(1h)], copies: 2)
+  expect pool.send_when_ready("a")
+  while pool.workers[0].state is :unready(_) {
+    expect not pool.reserve(0)
+    pool.wait()
+    _ = pool.take_replies()
+  }
+
+  expect pool.failures_in_a_row == [failures]
+
+  // The answer came before these copies were started, so it doesn't keep the helper in service.
+  expect not pool.send_when_ready("b")
+}
+
+test "an answer excuses the failures that follow it, in whatever order a paused program sees them" {
+  sim.set_max_delay(0ms)
+  answering = each(0..6)
+  for at in 0..6 {
+    (ending, takes) = if at == answering { (Ending.finds, 1s) } else { (Ending.garbles, 2s) }
+    Exec.register_once("firms", script_for(at + 1, ending, takes))
+  }
+
+  var pool = pool_that([], copies: 6)
+  for at in 0..6 { pool.send("{at}") }
+  pool.work_for(100ms)
+  _ = tasks.sleep(5s)
+  expect pool.outcomes().size == 6 and pool.in_service == [true] and pool.failures_in_a_row == [0]
+}
+
+test "an answer excuses no failure of another helper" {
+  Exec.register("firms", script_for(1, :hangs, 1s))
+  Exec.register("geo", script_for(2, :finds, 1s))
+  var pool = Pool.start(["firms", "geo"].map(name => helper(name, "domain", "size", 1)))
+  pool.send("a")
+
+  var book = Ledger.new(1)
+  ticket = book.charge(question("geo", "domain=a"), 1) else panic("it's the first")
+  expect pool.reserve(1)
+  pool.ask(Order { helper: 1, ticket })
+  expect pool.outcomes() == [answer("size=10"), Outcome.timed_out]
+  expect pool.failures_in_a_row == [1, 0]
+}

@@ -25,6 +25,7 @@
 10. A domain that has a plain form reaches a helper only in that form.
 11. Domains with different plain forms never share an answer.
 12. A value in an accepted reply is used whatever the case of its name.
+13. A copy's failure never counts against its helper if another copy answered in the meantime.
 
 ## Other rules
 Money and routes
@@ -101,6 +102,10 @@ Helpers
 - After five failures in a row, or a failed restart, a helper is out of service for the rest of the
   run. Leads are routed around it, even if that costs more. A question with no answer is a failure.
   Only an answer starts the count again, and a miss is an answer.
+- A question with no answer isn't one of the five if another copy of its helper answered while it was
+  out. Nor is a copy that fails to get ready, if another answered since its start or last reply. The
+  copy is still stopped, and its question is still charged and never repeated. An answer and a failure
+  that are noticed together, as after Ctrl-Z, count as if the answer came first.
 
 Helpers that say when they're ready
 - A ready line is a JSON object whose `ready` is `true`. Repeats count as one, and one that's read

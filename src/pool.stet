@@ -44,6 +44,8 @@ type Worker {
   has_strayed: Bool = false,  // Whether it has printed a line that wasn't a reply.
   was_asked: Bool = false,    // Whether this process has had a question.
   was_late: Bool = false,     // Whether it was stopped for not being ready in time.
+  // Its helper's `answer_counts` when it was last asked, or last began to get ready.
+  answers_before: Size = 0,
 }
 
 fn Worker.is_starting(self) -> Bool { @state is :unready(_) and not @was_asked }
@@ -57,6 +59,7 @@ pub type Pool {
   pub readonly helpers: List<Helper>,
   pub readonly in_service: List<Bool>,
   failures_in_a_row: List<Size>,
+  answer_counts: List<Size>,
   waiting: List<Size>,  // How many leads `reserve` has turned away since the last `take_replies`.
   workers: List<Worker> = [],
   processes: Children<Size>,  // By the worker's position.
@@ -115,6 +118,7 @@ pub fn Pool.start(helpers: [Helper]) -> Pool {
     helpers: copy helpers,
     in_service: List.filled(helpers.size, true),
     failures_in_a_row: List.filled(helpers.size, 0),
+    answer_counts: List.filled(helpers.size, 0),
     waiting: List.filled(helpers.size, 0),
     processes: Children<Size>.new(system.no_limit),
   }
@@ -184,6 +188,7 @@ fn Pool.start_worker(edit self, at: Size) {
     helper: which,
     state: between_questions(helper),
     lines: LineReader.new_fail_fast(helper.max_line_bytes),
+    answers_before: @answer_counts[which],
   }
 }
 
@@ -251,6 +256,7 @@ pub fn Pool.ask(edit self, take order: Order) {
   time = Countdown.new(@helpers[order.helper].timeout, Clock.monotonic())
   @workers[at].state = :asking(Asked { id: @last_id, question, time })
   @workers[at].was_asked = true
+  @workers[at].answers_before = @answer_counts[order.helper]
 
   // If the worker no longer takes input, its exit or the timeout settles the question.
   _ = @processes.send(at, protocol.question_line(@last_id, question))
@@ -334,6 +340,9 @@ pub fn Pool.take_replies(edit self) -> List<Reply> {
     }
   }
 
+  // Events that are found together come in no known order, so any answer among them is read first.
+  for helper in 0..@helpers.size { @check_failures(helper) }
+
   for edit count in @waiting { count = 0 }
   replace(edit @replies, [])
 }
@@ -387,9 +396,7 @@ fn Pool.write_off(edit self, at: Size, outcome: Outcome) {
   match worker.state {
     :asking(_) => @conclude(at, outcome)
     :unready(_) | :idle | :reserved => {
-      if @is_waited_for(helper) and (worker.was_late or not worker.was_asked) {
-        @count_failure(helper)
-      }
+      if @is_waited_for(helper) and (worker.was_late or not worker.was_asked) { @count_failure(at) }
     }
     :stopping | :down => {}  // It has been accounted for.
   }
@@ -409,11 +416,23 @@ fn Pool.conclude(edit self, at: Size, outcome: Outcome) {
 
   helper = @workers[at].helper
   @workers[at].state = between_questions(@helpers[helper])
-  if outcome is :answered(_) { @failures_in_a_row[helper] = 0 } else { @count_failure(helper) }
+  if outcome is :answered(_) {
+    @failures_in_a_row[helper] = 0
+    @answer_counts[helper] += 1
+  } else {
+    @count_failure(at)
+  }
+
+  @workers[at].answers_before = @answer_counts[helper]
 }
 
-fn Pool.count_failure(edit self, helper: Size) {
-  @failures_in_a_row[helper] += 1
+// A worker's failure says nothing of its helper if another worker answered in the meantime.
+fn Pool.count_failure(edit self, at: Size) {
+  helper = @workers[at].helper
+  if @answer_counts[helper] == @workers[at].answers_before { @failures_in_a_row[helper] += 1 }
+}
+
+fn Pool.check_failures(edit self, helper: Size) {
   if @failures_in_a_row[helper] < max_failures_in_a_row { return }
   reason: LogLine = if @helpers[helper].says_ready {
     "{max_failures_in_a_row} times in a row, a copy didn't get ready or didn't answer"

@@ -1119,3 +1119,50 @@ test "spare copies that never get ready don't take a working helper out of servi
     ])
   })
 }
+
+// It never answers about d0.com in time. Its queue passes that reply on before any other
+// question's, which is a miss.
+fn play_late(name: Str) -> u8 {
+  io.each_stdin_line(line => {
+    asked = json.parse(line)
+    domain = asked.at("fields").at("domain").text()
+    Vendors.receive(name, domain)
+    if domain == "d0.com" { _ = tasks.sleep(1h) }
+    io.write_stdout("\{\"id\":1,\"fields\":{all_found}}\n")
+    io.write_stdout("\{\"id\":{asked.at("id").int()},\"fields\":\{}}\n")
+  }) catch _ {
+    return 1
+  }
+
+  0
+}
+
+// The version whose ids began at 1 in each run wrote this.
+const journal_with_timeout = `a9d0e9d2 {"settled":[],`
+  + `"asked":[{"question":{"helper":"firms","fields":[["domain","d0.com"]]},"cents":5}]}`
+  + "\n"
+  + `7bb79892 {"settled":[{"question":{"helper":"firms","fields":[["domain","d0.com"]]},`
+  + `"outcome":"timed_out"}],"asked":[]}`
+  + "\n"
+
+test "a late reply to a killed run, or to an earlier version's, isn't taken for a new question's" {
+  is_killed = each(true, false)
+  scenarios.run(main, autostart: false, other_programs: play_late, () => {
+    write_leads(["domain", "d0.com", "d1.com"])
+    write_helpers([("firms", all_three, 5)])
+    if is_killed {
+      process = start_command(command(100))
+      expect becomes_true(1s, () => Vendors.bill() == 5)
+      process.signal(:kill)
+      expect process.wait_for_exit(1m) is not none
+    } else {
+      write_file("out/leads.journal", journal_with_timeout)
+    }
+
+    result = run_command("{command(100)} --report")
+    expect result.exit_code == 0
+    expect result.stdout
+      == "0 finished, 2 unfinished\n10c of 100c spent on 2 questions\n"
+        + "firms: asked 2, found 0, missed 1, unanswered 1, spent 10c, cells 0\n"
+  })
+}

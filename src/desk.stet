@@ -87,6 +87,7 @@ pub fn Desk.dispatch(edit self, in_service: [Bool], reserve: fn(Size) -> Bool) -
   }
 
   claim @book.spent == (old self).book.spent + result.sum(order => order.ticket.cents)
+  claim @book.entries.size == (old self).book.entries.size + result.size
 
   if @is_pass_over() { (@next, @asked_before_pass) = (0, @book.entries.size) }
 
@@ -94,6 +95,7 @@ pub fn Desk.dispatch(edit self, in_service: [Bool], reserve: fn(Size) -> Bool) -
   var carried = @open.reversed()
   while open.size < @at_once {
     invariant @book.follows((old self).book)
+    invariant @book.entries.size == (old self).book.entries.size + orders.size
     invariant every order in orders {
       @stands_behind(order) and not (old self).book.has_asked(order.ticket.question)
     }
@@ -146,6 +148,7 @@ fn Desk.advance(
       and not (old self).book.has_asked(order.ticket.question)
       and @stands_behind(order)
       and @book.spent == (old self).book.spent + helper.cents
+      and @book.entries.size == (old self).book.entries.size + 1
   } else {
     identical(@book, (old self).book)
   }
@@ -170,6 +173,7 @@ fn Desk.advance(
 pub fn Desk.settle(edit self, question: Question, outcome: Outcome) {
   // The outcome is entered under this question, and under no other.
   claim @book.differs_only_in(question, (old self).book)
+  claim @book.entries.size == (old self).book.entries.size
   claim @book.entries.get(question)?.settled is some(settled)
     and settled.outcome.is_entered_for(outcome)
 

@@ -323,6 +323,7 @@ fn replay(batches: [Batch], budget: Cents) -> Ledger {
     result.budget == budget
       and (every batch in batches { has_charges(result, batch.asked) })
       and result.spent == batches.sum(batch => batch.asked.sum(charge => charge.cents))
+      and result.entries.size == batches.sum(batch => batch.asked.size)
   }
 
   // It has every recorded outcome, and each of its answers was recorded for that question.
@@ -340,11 +341,13 @@ fn replay(batches: [Batch], budget: Cents) -> Ledger {
     invariant every done in batches[..at] { has_charges(book, done.asked) }
     invariant every done in batches[..at] { has_replies(book, done.settled) }
     invariant book.spent == batches[..at].sum(done => done.asked.sum(charge => charge.cents))
+    invariant book.entries.size == batches[..at].sum(done => done.asked.size)
 
     spec earlier = book
     for count, reply in batch.settled {
       invariant has_replies(book, batch.settled[..count])
       invariant book.follows(earlier) and book.spent == earlier.spent
+      invariant book.entries.size == earlier.entries.size
       invariant has_only_answers_from(book, batches)
 
       if not book.settle(reply.question, reply.outcome) { fail Unusable.damaged(at + 1) }
@@ -354,6 +357,7 @@ fn replay(batches: [Batch], budget: Cents) -> Ledger {
       invariant has_replies(book, batch.settled)
       invariant book.follows(earlier) and has_charges(book, batch.asked[..count])
       invariant book.spent == earlier.spent + batch.asked[..count].sum(done => done.cents)
+      invariant book.entries.size == earlier.entries.size + count
       invariant has_only_answers_from(book, batches)
 
       if book.charge(charge.question, charge.cents) is none { fail Unusable.damaged(at + 1) }

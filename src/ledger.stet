@@ -148,6 +148,7 @@ pub fn Ledger.charge(edit self, question: Question, cents: Cents) -> Ticket? {
       and entry.cents == cents
       and entry.settled is none
       and @spent == old @spent + cents
+      and @entries.size == (old @entries).size + 1
   } else {
     identical(self, old self)
   }
@@ -175,6 +176,7 @@ pub fn Ledger.settle(edit self, question: Question, outcome: Outcome) -> Bool {
   }
 
   claim @differs_only_in(question, old self) and @spent == old @spent
+  claim @entries.size == (old @entries).size
 
   entry = @entries.get(question) else return false
   if entry.settled is not none { return false }
@@ -197,7 +199,7 @@ pub fn Ledger.abandon_awaited(edit self) {
     entry.settled?.outcome == :interrupted or identical((old @entries).get(question), entry)
   }
 
-  claim @spent == old @spent
+  claim @spent == old @spent and @entries.size == (old @entries).size
 
   for question in @entries.keys() { _ = @settle(question, :interrupted) }
 }

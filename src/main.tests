@@ -21,9 +21,9 @@ const helpers_file = """
   """
 
 // The helpers' own records. The rules are checked here as each question arrives.
-shared port Vendors = Accounts { receive, bill, questions, start_copy, copies_started }
+shared port Vendors = Accounts { receive, receive_id, bill, questions, start_copy, copies_started }
 
-type Accounts { asked: List<Text> = [], cents: Int = 0, starts: Size = 0 }
+type Accounts { asked: List<Text> = [], cents: Int = 0, starts: Size = 0, ids: Set<Int> = Set() }
 
 fn Accounts.receive(edit self, name: Str, value: Str) {
   expect not value.is_blank()
@@ -36,6 +36,7 @@ fn Accounts.receive(edit self, name: Str, value: Str) {
   }
 }
 
+fn Accounts.receive_id(edit self, id: Int) { expect id >= 1 and @ids.add(id) }
 fn Accounts.bill(self) -> Int { @cents }
 fn Accounts.questions(self) -> List<Text> { @asked.sorted() }
 fn Accounts.copies_started(self) -> Size { @starts }
@@ -307,6 +308,7 @@ fn play_signing_helper(name: Str) -> u8 {
     (id, fields) = (asked.at("id").int(), asked.at("fields").decode<Map<Text, Text>>())
     expect fields.keys() == required_by(name) and fields.all((_, text) => not text.is_blank())
     Vendors.receive(name, "{fields.values()}")
+    Vendors.receive_id(id)
 
     var decoy = json.object(), answer = json.object()
     for field in ["domain", "size", "region"] {

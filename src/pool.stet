@@ -63,7 +63,7 @@ pub type Pool {
   waiting: List<Size>,  // How many leads `reserve` has turned away since the last `take_replies`.
   workers: List<Worker> = [],
   processes: Children<Size>,  // By the worker's position.
-  last_id: Int = 0,
+  pub readonly last_id: Int = 0,
   replies: List<Reply> = [],
 }
   // Only `ask` gives a worker a question or an id.
@@ -237,7 +237,7 @@ pub fn Pool.ask(edit self, take order: Order) {
 
   // The question is sent once, under a new id, to a reserved worker of the helper that it names.
   // That worker then awaits it, and the others are left as they were.
-  claim @last_id > old @last_id
+  claim @last_id == old @last_id + 1
   claim Children<Size>.send.calls.size == 1
   claim every Children<Size>.send(_, at, line) returned _ {
     @workers.get(at) is some(worker)

@@ -17,6 +17,7 @@ pub fn run(
   signals: SignalQueue,
 ) -> SignalKind? {
   proved require identical(helpers.helpers, work.planner.config.helpers)
+  proved require helpers.last_id == work.book.entries.size
 
   // It's the same desk at the end, with the same leads, and a ledger that has only been added to.
   claim identical(work.entered, (old work).entered) and work.book.follows((old work).book)
@@ -26,6 +27,13 @@ pub fn run(
   claim before Ledger.charge(_, question, _) {
     last Pool.reserve(reserving, helper) returned true
       and reserving.helpers.get(helper)?.name == question.helper
+  }
+
+  // Ids number the ledger's questions, which include those of all of the folder's earlier runs. So
+  // a round's ids come after any that have been used, and the journal accounts for them in turn.
+  claim before record_and_send(sending, _, _, orders) {
+    last Desk.dispatch(dispatched, _, _) returned _
+      and sending.last_id + orders.size == dispatched.book.entries.size
   }
 
   // Each round's replies go to the journal, all of them and no others, before the next are taken.
@@ -43,6 +51,7 @@ pub fn run(
   var replies = List<Reply>(), stopped_by: SignalKind? = none
   while stopped_by is none {
     invariant identical(helpers.helpers, work.planner.config.helpers)
+    invariant helpers.last_id == work.book.entries.size
     invariant Journal.record.calls.size == collect.calls.size
     invariant work.book.follows((old work).book)
 
@@ -87,6 +96,9 @@ fn collect(edit work: Desk, edit helpers: Pool) -> List<Reply> {
       and taken.any(reply => reply.question == question and identical(reply.outcome, outcome))
   }
 
+  claim helpers.last_id == (old helpers).last_id
+  claim work.book.entries.size == (old work).book.entries.size
+
   replies = helpers.take_replies()
   for reply in replies { work.settle(reply.question, reply.outcome) }
   replies
@@ -112,6 +124,7 @@ fn record_and_send(
 
   // Every question that's paid for is sent.
   claim if succeeds { Pool.ask.calls.size == orders.size }
+  claim if succeeds { helpers.last_id == (old helpers).last_id + orders.size }
 
   log.record(replies, orders)
   for order in take orders { helpers.ask(order) }

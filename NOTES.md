@@ -15,7 +15,8 @@
 4. A lookup never overwrites a value that we entered. Each comes out unchanged in its own column,
    with or without a heading.
 5. Every lead comes out exactly once: finished, with the true source of each field, or with a reason.
-6. A lead never gets an answer that was meant for another question.
+6. A lead never gets an answer that was meant for another question, even one from an earlier run. No id
+   is used twice in one folder, however its runs ended, and counting earlier versions' runs.
 7. A helper that says when it's ready is never charged for a question, or sent one, until a copy is
    ready for it.
 8. The report's `spent` and `asked` add up exactly to the summary's, however helpers and prices have
@@ -97,6 +98,7 @@ Helpers
 - A copy that times out or prints too long a line is stopped, with all that it started. One that has
   ended is started again when it's next needed.
 - A pause of this program, as by Ctrl-Z, uses up at most a tenth of a helper's timeout.
+- A question's id is its number among all of the folder's questions, from 1.
 - A line without the current question's id is ignored. One with the id and no `fields` object counts
   as no answer. A helper's standard error is passed through.
 - After five failures in a row, or a failed restart, a helper is out of service for the rest of the
@@ -123,4 +125,4 @@ The journal
 - A last line that a crash cut short is dropped with a warning, since its questions were never sent.
   A journal with any other damage is refused, and so is one that's been shortened or deleted.
 - Deleting leads.journal.size lets a run start from a journal that has lost its end. The lost
-  questions are then asked and paid for again.
+  questions are then asked and paid for again, and their ids are used again.

@@ -189,7 +189,12 @@ fn fill_in(options: Options) -> u8 {
   prepare_folder(options) catch io.Error(e) { fail Refused { reason: "{e}" } }
   out = options.out.path()
   var (log, book) = open_journal(out, options.budget)
-  var helpers = Pool.start(settings.helpers) catch e { fail Refused { reason: "{e}" } }
+
+  // No run of any version has used an id above the number of questions that are in the journal.
+  var helpers = Pool.start(settings.helpers, last_id: book.entries.size) catch e {
+    fail Refused { reason: "{e}" }
+  }
+
   var work = Desk.new(settings, leads, book, options.at_once, options.learn)
 
   stopped_by = sockets.receive_signals([:int, :term, :hup], signals => {

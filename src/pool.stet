@@ -63,7 +63,7 @@ pub type Pool {
   waiting: List<Size>,  // How many leads `reserve` has turned away since the last `take_replies`.
   workers: List<Worker> = [],
   processes: Children<Size>,  // By the worker's position.
-  pub readonly last_id: Int = 0,
+  pub readonly last_id: Int,
   replies: List<Reply> = [],
 }
   // Only `ask` gives a worker a question or an id.
@@ -103,9 +103,13 @@ spec fn was_marked_ready(at: Int) -> Bool {
   any Pool.mark_ready(_, marked) returned _ { marked == at }
 }
 
-// Starts every worker, so that a mistake in a command shows before anything is spent.
-pub fn Pool.start(helpers: [Helper]) -> Pool {
-  claim if succeeds { identical(result.helpers, helpers) }
+// Starts every worker, so that a mistake in a command shows before anything is spent. The
+// questions' ids go on from `last_id`.
+pub fn Pool.start(helpers: [Helper], last_id: Int = 0) -> Pool {
+  claim if succeeds {
+    identical(result.helpers, helpers) and result.last_id == last_id
+  }
+
   claim if succeeds {
     every at, worker in result.workers {
       if helpers.get(worker.helper)?.says_ready == true and worker.state is :idle | :reserved {
@@ -121,6 +125,7 @@ pub fn Pool.start(helpers: [Helper]) -> Pool {
     answer_counts: List.filled(helpers.size, 0),
     waiting: List.filled(helpers.size, 0),
     processes: Children<Size>.new(system.no_limit),
+    last_id,
   }
 
   for at, helper in helpers {

@@ -1168,3 +1168,24 @@ test "a late reply to a killed run, or to an earlier version's, isn't taken for 
         + "firms: asked 2, found 0, missed 1, unanswered 1, spent 10c, cells 0\n"
   })
 }
+
+test "a reply that repeats a name or has a NaN is accepted" {
+  replies: [(Str, Str, Str)] = [
+    ("whois", "a.com", `{"company":null,"company":"Acme","company":"Wrong"}`),
+    ("whois", "b.com", `{"company":"Acme","x":{"a":1,"a":2}}`),
+    ("whois", "c.com", `{"company":"Acme","x":NaN,"y":[Infinity,-Infinity]}`),
+    ("whois", "d.com", `{"company":NaN}`),
+    ("firms", "Acme", all_found),
+  ]
+
+  with_written(replies, () => {
+    write_leads(["domain", "a.com", "b.com", "c.com", "d.com"])
+    write_company_helpers()
+    expect_printed("{command(100)} --report", [
+      "3 finished, 1 unfinished",
+      "14c of 100c spent on 5 questions",
+      "whois: asked 4, found 3, missed 1, unanswered 0, spent 4c, cells 3",
+      "firms: asked 1, found 1, missed 0, unanswered 0, spent 10c, cells 9",
+    ])
+  })
+}

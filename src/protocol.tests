@@ -46,3 +46,74 @@ test "a line without the question's id isn't its reply" {
   line = each(`{"id":6,"fields":{"size":"1"}}`, `{"fields":{"size":"1"}}`, "ready", "", "7")
   expect read(line) is none
 }
+
+table Sample     | written: Str        | value: Str? {
+  number         | "-1.50"             | "-1.50"
+  text           | `" Acme "`          | "Acme"
+  quoted_nan     | `"NaN"`             | "NaN"
+  after_quote    | `"5\" -Infinity"`   | `5" -Infinity`
+  ends_in_escape | `"Infinity\\"`      | `Infinity\`
+  like_a_comment | `"//a /* b */,}"`   | "//a /* b */,}"
+  blank          | `" "`               | none
+  null           | "null"              | none
+  nan            | "NaN"               | none
+  infinity       | " Infinity "        | none
+  minus_infinity | "-Infinity"         | none
+  list           | "[NaN,-Infinity]"   | none
+  object         | `{"id":1,"id":NaN}` | none
+}
+
+table Name | written: Str | read: Str {
+  plain    | "size"       | "size"
+  escaped  | `s\u0069ze`  | "size"
+  capital  | "Size"       | "Size"
+  id       | "id"         | "id"
+  nan      | "NaN"        | "NaN"
+}
+
+test "whatever else a reply holds, each name has the first value that it was given" (
+  fields: List<(Name, Sample)>,
+  beside: List<Sample>,
+) {
+  var expected = Map<Text, Text>()
+  for (name, sample) in reverse fields {
+    if sample.value is some(value) { expected[name.read] = value }
+  }
+
+  members = fields.map(((name, sample)) => "\"{name.written}\":{sample.written}").join(",")
+  others = beside.map(sample => "\"x\":{sample.written},").join("")
+  expect read("\{{others}\"id\":7,\"fields\":\{{members}}}") == :answered(expected)
+}
+
+test "a NaN in place of the fields is unusable, as a null is" {
+  expect read("\{\"id\":7,\"fields\":{each("null", "NaN", "-Infinity")}}") == :bad_answer
+}
+
+test "a line that leaves its id or its fields in doubt isn't a reply" {
+  line = each(
+    `{"id":7,"id":7,"fields":{}}`,
+    `{"id":6,"id":7,"fields":{}}`,
+    `{"id":7,"fields":{},"\u0069d":null}`,
+    `{"id":7,"fields":{"size":1},"fields":{"size":1}}`,
+    `{"id":7,"fields":null,"fields":{"size":1}}`,
+    `{"id":"7","fields":{}}`,
+    `{"id":7.0,"fields":{}}`,
+    `{"id":NaN,"fields":{}}`,
+  )
+
+  expect read(line) is none
+}
+
+test "a line that isn't JSON in any other way isn't a reply" {
+  rest =
+    each("1,", "1/* a */", "nan", "-NaN", "+Infinity", "NaNa", "1NaN", `"a`, `"\NaN"`, "1,NaN:1")
+  expect read(`{"id":7,"fields":{"x":` + each("1", "NaN") + `,"y":` + rest + "}}") is none
+
+  latin_1 = concat([`{"id":7,"fields":{"size":1,"x":NaN,"name":"M`, [u8(0xfc)], `ller"}}`])
+  expect read_reply(latin_1, 7) is none
+}
+
+test "a value that's nested deeply doesn't lose the others" {
+  nested = "[".repeat(20_000) + each("1", "NaN") + "]".repeat(20_000)
+  expect read("\{\"id\":7,\"fields\":\{\"x\":{nested},\"size\":1}}") == answer("size=1")
+}

@@ -85,7 +85,9 @@ Values
   exactly as the field stands, and otherwise the first. The journal keeps them as they were written.
 - Where helpers disagree, the answer that came first stands.
 - An answer's strings and numbers are values, without the space around them. Blanks and other JSON
-  values are ignored. A helper "found nothing" if its answer has no field in this run's `supplies`.
+  values are ignored, and so is an unquoted `NaN`, `Infinity` or `-Infinity`. Where `fields` repeats a
+  name, the first with a value stands. A helper "found nothing" if its answer has no field in this
+  run's `supplies`.
 - In the results, a looked-up value that a spreadsheet would run as a formula gets a `'` in front.
   The team's values never do, though a cell with only spaces comes out empty.
 - While the results are being replaced, unfinished.csv has just the line "These results are
@@ -101,6 +103,9 @@ Helpers
 - A question's id is its number among all of the folder's questions, from 1.
 - A line without the current question's id is ignored. One with the id and no `fields` object counts
   as no answer. A helper's standard error is passed through.
+- A reply may repeat any name but its own `id` and `fields`, and have a `NaN` or an `Infinity` wherever
+  a `null` could be. Otherwise it has to be JSON, so a line with a comment or a stray comma is ignored.
+  A ready line has to be JSON that repeats no name.
 - After five failures in a row, or a failed restart, a helper is out of service for the rest of the
   run. Leads are routed around it, even if that costs more. A question with no answer is a failure.
   Only an answer starts the count again, and a miss is an answer.

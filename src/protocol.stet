@@ -44,35 +44,78 @@ pub fn is_ready_line(line: [u8]) -> Bool {
 // line's values, since a later run may list fields that this one doesn't.
 pub fn read_reply(line: [u8], id: Int) -> Outcome? {
   claim if result is not none {
-    json.parse(line) returns reply and reply.at("id").as_int() == id
+    parse_reply(line) returns reply and reply.at("id").as_int() == id
   }
 
-  // Each value is what the line has for that field, and none of the line's values is left out.
+  // Each value is the first that the line has for that name, and no name with a value is left out.
   claim if result is some(:answered(found)) {
-    json.parse(line) returns reply
+    parse_reply(line) returns reply
       and reply.at("fields").value() is :object(members)
       and are_values_of(found, members.list())
   }
 
-  reply = json.parse(line) catch _ { return none }
-  if reply.at("id").as_int() != id { return none }
+  reply = parse_reply(line) catch _ { return none }
+  if reply.at("id").as_int() != id or repeats(reply, "id") or repeats(reply, "fields") {
+    return none
+  }
+
   :object(members) = reply.at("fields").value() else return :bad_answer
   :answered(values_of(members.list()))
 }
 
+const reply_options = json.Options { allow_duplicates: true, keep_deeper_raw: true }
+
+// A reply is JSON, except that it may repeat a name, or have a NaN or an Infinity.
+fn parse_reply(line: [u8]) -> json.Doc {
+  claim if json.parse_with(line, reply_options) returns whole {
+    succeeds and identical(result, whole)
+  }
+
+  json.parse_with(line, reply_options) catch _ {
+    json.parse_with(non_finite_as_null(line), reply_options)
+  }
+}
+
+const non_finite_words: List<Text> = ["NaN", "Infinity", "-Infinity"]
+
+// `json.make_strict` would let comments and stray commas through as well.
+fn non_finite_as_null(line: [u8]) -> List<u8> {
+  var strict = List<u8>(), at = 0, is_quoted = false, is_escaped = false
+  while line.get(at) is some(byte) {
+    if not is_quoted
+        and non_finite_words.first_where(word => line[at..].starts_with(word)) is some(word) {
+      strict.extend("null")
+      at += word.size
+      continue
+    }
+
+    if byte == '"' and not is_escaped { is_quoted = not is_quoted }
+    is_escaped = byte == '\\' and not is_escaped
+    strict.push(byte)
+    at += 1
+  }
+
+  strict
+}
+
+fn repeats(reply: json.Doc, name: Str) -> Bool {
+  reply.root().value() is :object(members)
+    and members.list().count(member => member.name == name) > 1
+}
+
 spec fn are_values_of(found: Map<Text, Text>, members: [json.Member]) -> Bool {
   (every field, text in found {
-    any member in members {
+    any at, member in members {
       member.name == field
         and member.value.value() is :text(given) | :number(given)
         and text == unicode.trim(given)
+        and every earlier in members[..at] { earlier.name != field or not has_value(earlier) }
     }
-  })
-    and every member in members {
-      if member.value.value() is :text(given) | :number(given) {
-        unicode.trim(given).is_empty() or found.has(member.name)
-      }
-    }
+  }) and every member in members { not has_value(member) or found.has(member.name) }
+}
+
+spec fn has_value(member: json.Member) -> Bool {
+  member.value.value() is :text(given) | :number(given) and not unicode.trim(given).is_empty()
 }
 
 fn values_of(members: [json.Member]) -> Map<Text, Text> {
@@ -80,6 +123,7 @@ fn values_of(members: [json.Member]) -> Map<Text, Text> {
 
   var fields = Map<Text, Text>()
   for member in members {
+    if fields.has(member.name) { continue }
     text = text_of(member.value) else continue
     if not unicode.trim(text).is_empty() { fields[member.name] = unicode.trim(text) }
   }

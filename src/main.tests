@@ -1189,3 +1189,40 @@ test "a reply that repeats a name or has a NaN is accepted" {
     ])
   })
 }
+
+// The version before plain forms wrote this. Of the two companies, only Acme led to a size.
+const journal_with_two_companies = `cd3fe0e7 {"settled":[],`
+  + `"asked":[{"question":{"helper":"whois","fields":[["domain","www.acme.com"]]},"cents":1}]}`
+  + "\n"
+  + `94e2867f {"settled":[{"question":{"helper":"whois","fields":[["domain","www.acme.com"]]},`
+  + `"outcome":{"answered":{"company":"Acme Hosting"}}}],`
+  + `"asked":[{"question":{"helper":"firms","fields":[["company","Acme Hosting"]]},"cents":10}]}`
+  + "\n"
+  + `25c5591a {"settled":[{"question":{"helper":"firms","fields":[["company","Acme Hosting"]]},`
+  + `"outcome":{"answered":{}}}],`
+  + `"asked":[{"question":{"helper":"whois","fields":[["domain","acme.com"]]},"cents":1}]}`
+  + "\n"
+  + `03a6ed3f {"settled":[{"question":{"helper":"whois","fields":[["domain","acme.com"]]},`
+  + `"outcome":{"answered":{"company":"Acme"}}}],`
+  + `"asked":[{"question":{"helper":"firms","fields":[["company","Acme"]]},"cents":10}]}`
+  + "\n"
+  + `1e894058 {"settled":[{"question":{"helper":"firms","fields":[["company","Acme"]]},`
+  + `"outcome":{"answered":{"size":"250","industry":"Energy","region":"EMEA"}}}],`
+  + `"asked":[]}`
+  + "\n"
+
+test "each lead of a folder from before plain forms keeps the answer about its own spelling" {
+  with_written([], () => {
+    write_leads(["domain", "www.acme.com", "acme.com"])
+    write_company_helpers()
+    write_file("out/leads.journal", journal_with_two_companies)
+    expect_printed("{command(100)} --report", [
+      "1 finished, 1 unfinished",
+      "22c of 100c spent on 4 questions",
+      "whois: asked 2, found 2, missed 0, unanswered 0, spent 2c, cells 2",
+      "firms: asked 2, found 1, missed 1, unanswered 0, spent 20c, cells 3",
+    ])
+    expect rows("finished")[0].starts_with("acme.com,250,Energy,EMEA,Acme,")
+    expect rows("unfinished")[0].starts_with("www.acme.com,,,,Acme Hosting,")
+  })
+}

@@ -207,3 +207,80 @@ test "the answers about every spelling are used, oldest first, and a miss hides 
   catch_up(edit lead, three_helpers(), book)
   expect lead.values["size"].text == "first" and lead.values["region"].text == "EU"
 }
+
+table Spelling | written: Str {
+  plain        | "x"
+  capital      | "X"
+  with_www     | "www.x"
+  address      | "http://x/"
+}
+
+// A question that an earlier version asked, and its answer's value for each of `sample_fields`.
+data Paid { to_geo: Bool, about: Spelling, values: [Few?; 3] }
+type Few = Int where 0 <= it <= 2
+
+const sample_fields: List<Text> = ["size", "region", "phone"]
+
+fn Paid.helper_name(self) -> Str {
+  if @to_geo { "geo" } else { "firms" }
+}
+
+// Both helpers supply every field. `history` is oldest first, and loses any repeated question.
+fn lead_after(edit history: List<Paid>, own: Spelling, wanted: config.Field) -> Lead {
+  var book = Ledger.new(0), asked = Set<(Bool, Spelling)>(), lead = Lead.new()
+  history.retain(paid => asked.add((paid.to_geo, paid.about)))
+  for paid in history {
+    var given = ""
+    for at, field in sample_fields {
+      if paid.values[at] is some(value) { given.add("{field}={value} ") }
+    }
+
+    enter(edit book, paid.helper_name(), "domain={paid.about.written}", answer(given))
+  }
+
+  helpers = ["firms", "geo"].map(name => helper(name, "domain", sample_fields.join(" "), 1))
+  lead.fill("domain", " {own.written} ", :team)
+  catch_up(edit lead, Config { wanted: [wanted], helpers }, book)
+  lead
+}
+
+test "a lead keeps what one helper said about its own spelling, whatever it said about others" (
+  sample: List<Paid>,
+  own: Spelling,
+) {
+  var history = sample.map(paid => Paid { ..paid, to_geo: false })
+  lead = lead_after(edit history, own, "more")
+  had = history.first_where(paid => paid.about == own) else return
+  for at, field in sample_fields {
+    if had.values[at] is some(value) { expect lead.values[field].text == "{value}" }
+  }
+}
+
+// Straight from the rule in NOTES.md.
+fn standing_value(history: [Paid], own: Spelling, at: Size) -> Value? {
+  for paid in history {
+    value = paid.values[at] else continue
+    rival = history.first_where(other => other.to_geo == paid.to_geo and other.about == own)
+    if rival is some(other) and other.values[at] is some(owns) and owns != value { continue }
+    return Value { text: "{value}", source: :helper(paid.helper_name()) }
+  }
+
+  none
+}
+
+test "each value is the oldest that its helper didn't contradict for the lead's own spelling" (
+  sample: List<Paid>,
+  own: Spelling,
+) {
+  var history = copy sample
+  wants_size = each(true, false)
+  lead = lead_after(edit history, own, if wants_size { "size" } else { "more" })
+
+  // A lead gets the fields of each answer, up to the one that finishes it.
+  last = history.find_where(paid => wants_size and paid.values[0] is not none) else history.size
+  for at, field in sample_fields {
+    is_reached = history.first_items(last + 1).any(paid => paid.values[at] is not none)
+    expected = if is_reached { standing_value(history, own, at) } else { none }
+    expect lead.values.get(field) == expected
+  }
+}

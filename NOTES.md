@@ -35,9 +35,12 @@ Money and routes
   around a value is ignored, and a `domain` goes by its plain form if it has one. Otherwise case
   counts: `Acme` and `acme` as a `company` are two questions.
 - A question that an earlier version asked about `www.Acme.com` is the question about `acme.com`,
-  whatever came of it. If it paid for several spellings, all of their answers are used, oldest first,
-  and each is still a question in the summary, the report and a helper's tries. A lead's reason tells
-  of the one that went best.
+  whatever came of it. If it paid for several spellings, all of their answers are used, and each is
+  still a question in the summary, the report and a helper's tries. A lead's reason tells of the one
+  that went best.
+- Where one helper's answers about several spellings disagree on a field, the one about the lead's own
+  spelling stands, and otherwise the oldest. The lead's own is as it was entered or found, without the
+  space around it. That answer keeps its own age, so another helper's older one still beats it.
 - The budget and "never twice" last as long as the output folder does. A new folder starts afresh.
 - A charged question is never tried again or refunded, even if a crash meant that it never reached
   its helper. The lead goes another way.

@@ -77,6 +77,8 @@ pub fn Lead.has(self, field: Str) -> Bool { @values.has(field) }
 pub fn Lead.fill(edit self, field: Str, text: Str, take source: Source) {
   claim if not (old @values).has(field) and not unicode.trim(text).is_empty() {
     @values.get(field) is some(value) and value.text == text and value.source == old source
+  } else {
+    identical(self, old self)
   }
 
   claim every other: Text {
@@ -116,6 +118,17 @@ pub fn Lead.question_for(self, helper: Helper) -> Question? {
   for field in helper.requires {
     value = try @values.get(field)
     fields.push((field, sent_value(field, unicode.trim(value.text))))
+  }
+
+  Question { helper: helper.name, fields }
+}
+
+// The question that an earlier version would have asked, with any domain as the lead spells it.
+pub fn Lead.question_as_written(self, helper: Helper) -> Question? {
+  var fields = List<(Text, Text)>()
+  for field in helper.requires {
+    value = try @values.get(field)
+    fields.push((field, unicode.trim(value.text)))
   }
 
   Question { helper: helper.name, fields }

@@ -72,7 +72,8 @@ spec fn was_looked_up(lead: Lead, field: Text, value: Value, config: Config, boo
 //
 // The oldest answer always goes first. So a later run that reads the same ledger arrives at the
 // same values, even where helpers disagree, and doesn't go on to new questions about different
-// ones.
+// ones. But a helper's value for another spelling of the domain gives way to the one that it gave
+// for the lead's own.
 pub fn catch_up(edit lead: Lead, config: Config, book: Ledger) {
   // A lookup never overwrites a value.
   claim lead.keeps(old lead)
@@ -89,35 +90,106 @@ pub fn catch_up(edit lead: Lead, config: Config, book: Ledger) {
   }
 }
 
+// An answer that fits a lead. If an earlier version asked its helper about several spellings of the
+// domain, `own` is what that helper said about the lead's own.
+data Answer { order: Size, helper: Size, fields: read Map<Text, Text>, own: read Map<Text, Text>? }
+
+fn Answer.is_overruled(self, field: Str) -> Bool {
+  @own is some(own)
+    and own.get(field) is some(standing)
+    and @fields.get(field) is some(text)
+    and text != standing
+}
+
 // Returns false if no answer has anything new for the lead.
 fn learn_oldest_answer(edit lead: Lead, config: Config, book: Ledger) -> Bool {
   claim lead.keeps(old lead) and has_true_sources(lead, old lead, config, book)
 
-  var answers = List<(Size, Size, read Map<Text, Text>)>()
-  for at, helper in config.helpers {
-    invariant every answer in answers { is_answer_for(lead, answer.1, answer.2, config, book) }
-
-    if not has_use_for(lead, helper) { continue }
-    for entry in entries_about(lead, helper, book) {
-      if entry.settled is some(settled) and settled.outcome is :answered(fields) {
-        answers.push((settled.order, at, fields))
-      }
-    }
-  }
-
-  answers.sort_by(answer => answer.0)
+  answers = answers_for(lead, config, book)
   known = lead.values.size
-  for (_, at, fields) in answers {
+  for answer in answers {
     invariant lead.keeps(old lead) and has_true_sources(lead, old lead, config, book)
 
+    helper = config.helpers[answer.helper]
+
+    // An overruled value is replaced now, as the rest of this answer may finish the lead.
+    for field in helper.supplies {
+      invariant lead.keeps(old lead) and has_true_sources(lead, old lead, config, book)
+
+      if not answer.is_overruled(field) { continue }
+      standing = standing_answer(answers, field, config)
+      spec earlier = lead
+      lead.fill(field, standing.fields[field], :helper(config.helpers[standing.helper].name))
+      proof learning_is_true(
+        old lead,
+        earlier,
+        lead,
+        standing.helper,
+        standing.fields,
+        config,
+        book,
+      )
+      proof sources_add_up(old lead, earlier, lead, config, book)
+    }
+
     spec earlier = lead
-    lead.learn(config.helpers[at], fields)
-    proof learning_is_true(old lead, earlier, lead, at, fields, config, book)
+    lead.learn(helper, answer.fields)
+    proof learning_is_true(old lead, earlier, lead, answer.helper, answer.fields, config, book)
     proof sources_add_up(old lead, earlier, lead, config, book)
     if lead.values.size > known { return true }
   }
 
   false
+}
+
+// The answers from the helpers that the lead has a use for, oldest first.
+fn answers_for(lead: Lead, config: Config, book: Ledger) -> List<Answer> {
+  from book
+
+  claim every answer in result {
+    is_answer_for(lead, answer.helper, answer.fields, config, book)
+  }
+
+  var answers = List<Answer>()
+  for at, helper in config.helpers {
+    invariant every answer in answers {
+      is_answer_for(lead, answer.helper, answer.fields, config, book)
+    }
+
+    if not has_use_for(lead, helper) { continue }
+    entries = entries_about(lead, helper, book)
+    own = if entries.size > 1 { own_answer(lead, helper, book) } else { none }
+    for entry in entries {
+      if entry.settled is some(settled) and settled.outcome is :answered(fields) {
+        answers.push(Answer { order: settled.order, helper: at, fields, own })
+      }
+    }
+  }
+
+  answers.sort_by(answer => answer.order)
+  answers
+}
+
+fn own_answer(lead: Lead, helper: Helper, book: Ledger) -> read Map<Text, Text>? {
+  from book
+
+  entry = try book.entries.get(try lead.question_as_written(helper))
+  if entry.settled is some(settled) and settled.outcome is :answered(fields) {
+    fields
+  } else {
+    none
+  }
+}
+
+// The oldest answer whose value for the field can be used.
+fn standing_answer(answers: [Answer], field: Str, config: Config) -> read Answer {
+  from answers
+
+  answers.first_where(answer => {
+    config.helpers[answer.helper].can_supply(field)
+      and answer.fields.has(field)
+      and not answer.is_overruled(field)
+  }) else panic("the answer that overrules another is among them")
 }
 
 // The helpers that this lead could still get something from. An awaited answer has been paid for.

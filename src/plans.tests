@@ -199,13 +199,14 @@ test "an earlier version's question about another spelling isn't asked again, wh
   expect plan_for("domain=www2.X", book) == :ask(1, question("firms", "domain=www2.x"), 5)
 }
 
-test "the answers about every spelling are used, oldest first, and a miss hides none" {
-  var book = Ledger.new(0), lead = lead_with("domain={each("x", "X", "www.x", "http://x")}")
+test "every spelling's answer is used, the lead's own or else the oldest stands, and a miss hides none" {
+  (domain, size) = each(("x", "second"), ("X", "first"), ("www.x", "first"), ("http://x", "first"))
+  var book = Ledger.new(0), lead = lead_with("domain={domain}")
   enter(edit book, "firms", "domain=X", answer(""))
   enter(edit book, "firms", "domain=www.x", answer("size=first"))
   enter(edit book, "firms", "domain=x", answer("size=second region=EU"))
   catch_up(edit lead, three_helpers(), book)
-  expect lead.values["size"].text == "first" and lead.values["region"].text == "EU"
+  expect lead.values["size"].text == size and lead.values["region"].text == "EU"
 }
 
 table Spelling | written: Str {

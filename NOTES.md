@@ -1,11 +1,9 @@
 # Notes
 
 ## Open questions
-- Should a miss that an earlier version got for `Acme.com` be asked again as `acme.com`? A vendor that
-  only knows the plain form might answer it. For now it isn't, since that would pay twice for one
-  company (rule 2).
-- Should a domain with nothing left in its plain form, such as `https://` or `www.`, be asked about at
-  all? A blank can't be sent (rule 1), so for now it has no plain form, and is sent as it's written.
+- Should ids stay new in a folder whose journal has lost its end? That only gets past a run if
+  leads.journal.size is deleted too, or both are put back from an older copy. Nothing then tells of the
+  lost questions, so for now their ids are used again, despite rule 6.
 
 ## Rules that must always hold
 1. No helper is asked about a lead that lacks the fields that the helper requires.
@@ -35,9 +33,10 @@ Money and routes
   around a value is ignored, and a `domain` goes by its plain form if it has one. Otherwise case
   counts: `Acme` and `acme` as a `company` are two questions.
 - A question that an earlier version asked about `www.Acme.com` is the question about `acme.com`,
-  whatever came of it. If it paid for several spellings, all of their answers are used, and each is
-  still a question in the summary, the report and a helper's tries. A lead's reason tells of the one
-  that went best.
+  whatever came of it, so even a miss isn't asked again. If it paid for several spellings, all of their
+  answers are used, and each is still a question in the summary, the report and a helper's tries. A
+  lead's reason tells of the one that went best.
+- A domain with nothing left in its plain form, such as `https://` or `www.`, is sent as it's written.
 - Where one helper's answers about several spellings disagree on a field, the one about the lead's own
   spelling stands, and otherwise the oldest. The lead's own is as it was entered or found, without the
   space around it. That answer keeps its own age, so another helper's older one still beats it.
@@ -133,4 +132,4 @@ The journal
 - A last line that a crash cut short is dropped with a warning, since its questions were never sent.
   A journal with any other damage is refused, and so is one that's been shortened or deleted.
 - Deleting leads.journal.size lets a run start from a journal that has lost its end. The lost
-  questions are then asked and paid for again, and their ids are used again.
+  questions are then asked and paid for again.

@@ -257,7 +257,7 @@ test "a lead keeps what one helper said about its own spelling, whatever it said
   }
 }
 
-// Straight from the rule in NOTES.md.
+// Straight from the rule in README.md.
 fn standing_value(history: [Paid], own: Spelling, at: Size) -> Value? {
   for paid in history {
     value = paid.values[at] else continue

@@ -351,7 +351,8 @@ fn script_for(id: Int, ending: Ending, takes: Duration) -> Script {
   Script { steps: [:read_until("\n"), :sleep(takes), last] }
 }
 
-// Straight from the rule in NOTES.md. Returns none if the helper goes out of service.
+// Straight from the rules in README.md and NOTES.md. Returns none if the helper goes out of
+// service.
 fn failures_after(spans: [Span]) -> Int? {
   var count = 0
   for span in spans.sorted_by(span => span.ended) {

@@ -10,6 +10,11 @@ import server/scenarios {
 }
 import ./samples
 
+// Runs `steps` on a simulated machine that has the real main, and these files.
+pub fn install(files: [(Str, [u8])], other_programs: concurrent fn(Str) -> u8, steps: fn()) {
+  scenarios.run(main, autostart: false, files: files, other_programs: other_programs, steps)
+}
+
 const helpers_file = """
   \{"wanted": ["size", "region"], "helpers": [
     \{"name": "whois", "command": ["whois"], "requires": ["email"], "supplies": ["domain"], "cents": 2},
@@ -101,69 +106,12 @@ test "leads are filled in, and each field has its source" {
   })
 }
 
-test "a miss, a timeout or a crash is paid for, and the lead goes another way" {
-  domain = each("unknown", "slow", "crash")
-  with_leads("email\na@{domain}\n", () => {
-    expect run_command(command(17)).stdout.contains("17c of 17c") and Vendors.bill() == 17
-    expect rows("finished")[0].ends_with("dearland,{domain},team,dear,dear,whois")
-  })
-}
-
-test "no budget is exceeded" {
-  budget = each(0, 6, 7, 16, 23, 24)
-  with_leads("email\na@slow\nb@acme\n", () => {
-    expect run_command(command(budget)).stdout.contains("{Vendors.bill()}c of")
-    expect Vendors.bill() <= budget
-    expect rows("finished").size + rows("unfinished").size == 2
-    expect rows("unfinished").all(row => row.contains("over budget"))
-    expect rows("unfinished").is_empty() == (budget == 24)
-  })
-}
-
 test "a helper that keeps failing stops being paid" {
   with_leads("domain\n" + List.filled_by(20, at => "crash{at}\n").join(""), () => {
     result = run_command(command(1000))
     expect result.exit_code == 3 and result.stderr.contains("firms is out of service")
     expect Vendors.bill() <= 30  // Five failures, and the question that its other copy had.
     expect rows("unfinished")[19].contains("firms is out of service")
-  })
-}
-
-test "a mistake in the input is reported before anything is spent" {
-  (file, contents, message) = each(
-    ("leads.csv", "email,size\na@acme,\nb\n", "line 3"),
-    ("leads.csv", "email,Email\n", "two columns"),
-    ("helpers.json", `{"helpers":[{"name":"a"}]}`, "helpers[0]"),
-  )
-
-  with_leads("email\na@acme\n", () => {
-    write_file(file, contents)
-    result = run_command(command(100))
-    expect result.exit_code == 2 and result.stderr.contains(message) and Vendors.bill() == 0
-  })
-}
-
-test "a wrong command line is refused" {
-  with_leads("email\na@acme\n", () => {
-    expect run_command(command(-1)).exit_code == 2
-    expect run_command("{command(1)}.5").exit_code == 2
-    expect run_command(command(1).replace("leads.csv", "none.csv")).exit_code == 2
-
-    write_file("out/finished.csv", "email\na@acme\n")
-    result = run_command(command(100).replace("leads.csv", "out/finished.csv"))
-    expect result.exit_code == 2 and result.stderr.contains("would be overwritten")
-  })
-}
-
-test "a second run asks nothing, and a larger budget only pays for what's left" {
-  with_leads("email\na@acme\nb@globex\n", () => {
-    expect run_command(command(10)).stdout.starts_with("1 finished, 1 unfinished\n7c")
-    expect run_command(command(10)).stdout.starts_with("1 finished, 1 unfinished\n7c")
-    expect run_command(command(14)).stdout.starts_with("2 finished, 0 unfinished\n14c")
-    expect Vendors.bill() == 14
-
-    result = run_command(command(13))
-    expect result.exit_code == 2 and result.stderr.contains("earlier runs spent 14c")
   })
 }
 

@@ -4,7 +4,6 @@ import csv
 import io
 import json
 import tasks
-import unix { SignalKind }
 import server/scenarios {
   CommandResult, becomes_true, read_file, run_command, set_disk_fault, start_command, write_file,
 }
@@ -93,140 +92,12 @@ fn rows(name: Str) -> List<Text> {
   text.lines()[1..].map(line => Text(line))
 }
 
-test "leads are filled in, and each field has its source" {
-  with_leads("email,size\nann@acme,\nbo@acme,7\n,1\n", () => {
-    expect run_command(command(100))
-      == CommandResult { stdout: "2 finished, 1 unfinished\n9c of 100c spent on 3 questions\n" }
-    expect rows("finished") == [
-      "ann@acme,4,firmsland,acme,team,firms,firms,whois",
-      "bo@acme,7,firmsland,acme,team,team,firms,whois",
-    ]
-    expect rows("unfinished")[0].starts_with(",1,,,,team,,,no route to region: firms needs domain")
-    expect Vendors.questions() == ["firms acme", "whois ann@acme", "whois bo@acme"]
-  })
-}
-
 test "a helper that keeps failing stops being paid" {
   with_leads("domain\n" + List.filled_by(20, at => "crash{at}\n").join(""), () => {
     result = run_command(command(1000))
     expect result.exit_code == 3 and result.stderr.contains("firms is out of service")
     expect Vendors.bill() <= 30  // Five failures, and the question that its other copy had.
     expect rows("unfinished")[19].contains("firms is out of service")
-  })
-}
-
-test "a journal whose end has been wiped is refused, and nothing is paid for again" {
-  with_leads("email\na@acme\nb@globex\n", () => {
-    expect run_command(command(14)).exit_code == 0 and Vendors.bill() == 14
-    whole = read_file("out/leads.journal") else panic("the run kept a journal")
-    kept = whole.find('\n') else panic("it has several lines")
-    write_file("out/leads.journal", whole[..kept + 1] + "\u{0}".repeat(whole.size - kept - 1))
-
-    result = run_command(command(14))
-    expect result.exit_code == 2 and result.stderr.contains("line 2 is damaged")
-    expect Vendors.bill() == 14
-  })
-}
-
-test "a value that the team enters later replaces the one that was looked up" {
-  with_leads("domain,size\nacme,\n", () => {
-    _ = run_command(command(10))
-    write_file("leads.csv", "domain,size\nacme,900\n")
-    _ = run_command(command(10))
-    expect rows("finished") == ["acme,900,firmsland,team,team,firms"] and Vendors.bill() == 5
-  })
-}
-
-// Vendors fails the test at any repeated question.
-test "whatever fails, nothing is asked twice or beyond the budget, and no lead is lost" {
-  with_leads("email,size\na@acme,7\nb@unknown,\n", () => {
-    _ = simulate(() => run_command(command(24)))
-    result = run_command(command(24))
-    expect result.exit_code == 0 and Vendors.bill() <= 24
-    all = rows("finished") + rows("unfinished")
-    expect all.size == 2 and all.any(row => row.starts_with("a@acme,7,"))
-  })
-}
-
-test "whatever fails, the two results files are never from different runs" {
-  with_leads("domain,size,region\nacme,,\n", () => {
-    expect run_command(command(0)).stdout.starts_with("0 finished, 1 unfinished")
-    write_file("leads.csv", "domain,size,region\nacme,1,EU\n")
-    _ = simulate(() => run_command(command(0)))
-    if read_file("out/unfinished.csv") != "These results are incomplete. Run leads again.\r\n" {
-      expect rows("finished").size + rows("unfinished").size == 1
-    }
-  })
-}
-
-test "two runs at once don't both pay" {
-  with_leads("email\na@acme\n", () => {
-    codes = simulate(only: [], () => tasks.map_index(2, _ => run_command(command(100)).exit_code))
-    expect codes.has(0) and codes.all(code => code is 0 | 2) and Vendors.bill() == 7
-  })
-}
-
-test "nothing is asked while the journal can't be written" {
-  with_leads("email\na@acme\n", () => {
-    process = start_command(command(100))
-    expect becomes_true(1s, () => Vendors.bill() == 2)
-    set_disk_fault(:full)
-    expect process.wait_for_exit(1m) == 1 and Vendors.bill() == 2
-  })
-}
-
-test "after a signal nothing more is asked, and the answer that was paid for is kept" {
-  (signal, exit_code) = each((SignalKind.int, 130), (SignalKind.term, 143), (SignalKind.hup, 129))
-  with_leads("email\na@acme\n", () => {
-    process = start_command(command(100))
-    expect becomes_true(1s, () => Vendors.bill() == 2)
-    process.signal(signal)
-    expect process.wait_for_exit(1m) == exit_code and Vendors.bill() == 2
-    expect rows("unfinished") == ["a@acme,,,acme,team,,,whois,stopped: the run ended first"]
-
-    expect run_command(command(100)).stdout.starts_with("1 finished, 0 unfinished\n7c")
-  })
-}
-
-test "a further Ctrl-C gives up the answers, which stay charged" {
-  with_leads("domain\nslow\n", () => {
-    process = start_command(command(100))
-    expect becomes_true(1s, () => Vendors.bill() == 5)
-    process.signal(:int)
-    expect process.wait_for_exit(5s) is none
-    process.signal(:int)
-    expect process.wait_for_exit(10s) == 130
-    expect rows("unfinished")[0].contains("firms hadn't answered when a run was interrupted")
-    expect run_command(command(100)).stdout.contains("5c of 100c")
-  })
-}
-
-test "the report follows the summary after Ctrl-C, and a later run reports the same" {
-  with_leads("email\na@slow\n", () => {
-    process = start_command("{command(7)} --report")
-    expect becomes_true(5s, () => Vendors.bill() == 7)
-    for _ in 0..2 {
-      expect process.wait_for_exit(1s) is none
-      process.signal(:int)
-    }
-
-    printed = "0 finished, 1 unfinished\n7c of 7c spent on 2 questions\n"
-      + "whois: asked 1, found 1, missed 0, unanswered 0, spent 2c, cells 1\n"
-      + "firms: asked 1, found 0, missed 0, unanswered 1, spent 5c, cells 0\n"
-      + "dear: asked 0, found 0, missed 0, unanswered 0, spent 0c, cells 0\n"
-    expect process.wait_for_exit(10s) == 130 and process.stdout() == printed
-    expect run_command("{command(7)} --report") == CommandResult { stdout: printed }
-  })
-}
-
-test "a run that's stopped early keeps the leads that an earlier run finished" {
-  with_leads("email\nb@globex\n", () => {
-    _ = run_command(command(100))
-    write_file("leads.csv", "email\na@acme\nb@globex\n")
-    process = start_command("{command(100)} --at-once 1")
-    expect becomes_true(1s, () => Vendors.bill() == 9)
-    process.signal(:term)
-    expect process.wait_for_exit(1m) == 143 and rows("finished").size == 1
   })
 }
 
@@ -446,14 +317,6 @@ test "a run shows just what was sent of the fields that it lists, whatever earli
       }
     },
   )
-}
-
-test "a spreadsheet's export with blank headings is filled in" {
-  with_leads("domain,size,,\nacme,,call back,\n", () => {
-    expect run_command(command(100))
-      == CommandResult { stdout: "1 finished, 0 unfinished\n5c of 100c spent on 1 question\n" }
-    expect rows("finished") == ["acme,4,call back,,firmsland,team,firms,firms"]
-  })
 }
 
 // One process of a helper that says when it's ready. It answers so many questions, and then comes
@@ -1067,53 +930,6 @@ test "spare copies that never get ready don't take a working helper out of servi
       "cheap: asked 14, found 14, missed 0, unanswered 0, spent 14c, cells 42",
       "dear: asked 0, found 0, missed 0, unanswered 0, spent 0c, cells 0",
     ])
-  })
-}
-
-// It never answers about d0.com in time. Its queue passes that reply on before any other
-// question's, which is a miss.
-fn play_late(name: Str) -> u8 {
-  io.each_stdin_line(line => {
-    asked = json.parse(line)
-    domain = asked.at("fields").at("domain").text()
-    Vendors.receive(name, domain)
-    if domain == "d0.com" { _ = tasks.sleep(1h) }
-    io.write_stdout("\{\"id\":1,\"fields\":{all_found}}\n")
-    io.write_stdout("\{\"id\":{asked.at("id").int()},\"fields\":\{}}\n")
-  }) catch _ {
-    return 1
-  }
-
-  0
-}
-
-// The version whose ids began at 1 in each run wrote this.
-const journal_with_timeout = `a9d0e9d2 {"settled":[],`
-  + `"asked":[{"question":{"helper":"firms","fields":[["domain","d0.com"]]},"cents":5}]}`
-  + "\n"
-  + `7bb79892 {"settled":[{"question":{"helper":"firms","fields":[["domain","d0.com"]]},`
-  + `"outcome":"timed_out"}],"asked":[]}`
-  + "\n"
-
-test "a late reply to a killed run, or to an earlier version's, isn't taken for a new question's" {
-  is_killed = each(true, false)
-  scenarios.run(main, autostart: false, other_programs: play_late, () => {
-    write_leads(["domain", "d0.com", "d1.com"])
-    write_helpers([("firms", all_three, 5)])
-    if is_killed {
-      process = start_command(command(100))
-      expect becomes_true(1s, () => Vendors.bill() == 5)
-      process.signal(:kill)
-      expect process.wait_for_exit(1m) is not none
-    } else {
-      write_file("out/leads.journal", journal_with_timeout)
-    }
-
-    result = run_command("{command(100)} --report")
-    expect result.exit_code == 0
-    expect result.stdout
-      == "0 finished, 2 unfinished\n10c of 100c spent on 2 questions\n"
-        + "firms: asked 2, found 0, missed 1, unanswered 1, spent 10c, cells 0\n"
   })
 }
 

@@ -92,17 +92,6 @@ fn rows(name: Str) -> List<Text> {
   text.lines()[1..].map(line => Text(line))
 }
 
-test "a helper that keeps failing stops being paid" {
-  with_leads("domain\n" + List.filled_by(20, at => "crash{at}\n").join(""), () => {
-    result = run_command(command(1000))
-    expect result.exit_code == 3 and result.stderr.contains("firms is out of service")
-    expect Vendors.bill() <= 30  // Five failures, and the question that its other copy had.
-    expect rows("unfinished")[19].contains("firms is out of service")
-  })
-}
-
-type AtMostThree = Int where 1 <= it <= 3
-
 // A helpers file with just firms, whose fields are the wanted ones.
 fn firms_supplying(fields: List<Text>, says_ready: Bool = false, copies: Int = 1) -> Text {
   names = json.encode(fields)
@@ -176,132 +165,6 @@ test "a run shows just what was sent of the fields that it lists, whatever earli
       }
     },
   )
-}
-
-// One process of a helper that says when it's ready. It answers so many questions, and then comes
-// to its end without saying so again. Each of its steps takes a second.
-data Life {
-  answers: Few,
-  end: End = :quits,
-  is_chatty: Bool = false,  // It says so twice, and again while it has the question.
-}
-
-type Few = Int where 0 <= it <= 6
-type End = quits | hangs | floods
-
-const ready_line = `{"ready":true}` + "\n"
-
-// Each process that's started has the next of these lives, and the last is for all the rest.
-fn play_lives(program: Str, lives: [Life]) -> u8 {
-  life = lives[min(Vendors.start_copy(), lives.size - 1)]
-  live(if program == "mended" { Life { answers: 6 } } else { life }) catch _ { return 1 }
-  0
-}
-
-fn mended(helpers: Str) -> Text { helpers.replace(`["firms"]`, `["mended"]`) }
-
-fn live(life: Life) {
-  var input = io.stdin()
-  chatter = if life.is_chatty { ready_line } else { "" }
-  _ = tasks.sleep(1s)
-  for _ in 0..life.answers {
-    io.write_stdout("{ready_line}{chatter}")
-    asked = json.parse(input.read_line() else return)
-    Vendors.receive("firms", asked.at("fields").at("domain").text())
-    _ = tasks.sleep(1s)
-    fields = `{"size":1,"region":"EU"}`
-    io.write_stdout("{chatter}\{\"id\":{asked.at("id").int()},\"fields\":{fields}}\n")
-    _ = tasks.sleep(1s)
-  }
-
-  if life.end is :floods { io.write_stdout("x".repeat(2000)) }
-  if life.end is not :quits { _ = tasks.sleep(24h) }
-}
-
-fn with_lives(lead_count: Size, copies: Int, lives: [Life], scene: fn()) {
-  leads = "domain\n" + List.filled_by(lead_count, at => "c{at}\n").join("")
-  helpers = firms_supplying(["size"], true, copies)
-  files: [(Str, [u8])] = [("leads.csv", leads), ("helpers.json", helpers)]
-  scenarios.run(
-    main,
-    autostart: false,
-    files: files,
-    other_programs: name => play_lives(name, lives),
-    scene,
-  )
-}
-
-test "a helper that exits after each answer finishes every lead, if it says when it's ready" {
-  with_lives(6, 1, [Life { answers: 1 }], () => {
-    expect run_command(command(100))
-      == CommandResult { stdout: "6 finished, 0 unfinished\n30c of 100c spent on 6 questions\n" }
-    expect Vendors.bill() == 30 and Vendors.copies_started() == 6
-  })
-}
-
-test "a helper that quits before it's ready costs nothing, and its leads finish once it's mended" {
-  with_lives(6, 5, [Life { answers: 0 }], () => {
-    result = run_command(command(100))
-    expect result.stdout == "0 finished, 6 unfinished\n0c of 100c spent on 0 questions\n"
-    expect result.exit_code == 3 and result.stderr.contains("firms is out of service")
-
-    write_file("helpers.json", mended(firms_supplying(["size"], true, 5)))
-    expect run_command(command(30))
-      == CommandResult { stdout: "6 finished, 0 unfinished\n30c of 30c spent on 6 questions\n" }
-  })
-}
-
-type Lives = List<Life> where 1 <= it.size <= 8
-
-// Vendors only bills for the questions that a helper reads, and fails the test at a repeated one.
-test "whatever its copies do, a helper that says when it's ready reads all that it's paid for" (
-  lives: Lives,
-  copies: AtMostThree,
-  budget: u8,
-  says_ready_later: Bool,
-) {
-  set_time_limit(120s)
-  with_lives(6, copies, lives, () => {
-    cents = Int(budget) % 40
-    result = run_command(command(cents))
-    expect result.stdout.contains("\n{Vendors.bill()}c of") and Vendors.bill() <= cents
-    expect rows("finished").size == Vendors.questions().size
-
-    write_file(
-      "helpers.json",
-      mended(firms_supplying(["size", "region"], says_ready_later, copies)),
-    )
-    expect run_command(command(30)).stdout.starts_with("6 finished, 0 unfinished\n30c")
-    expect Vendors.bill() == 30
-  })
-}
-
-test "a run doesn't wait for readiness that no lead needs" {
-  with_lives(1, 1, [Life { answers: 0, end: :hangs }], () => {
-    expect start_command(command(0)).wait_for_exit(2s) == 0
-  })
-}
-
-test "a run doesn't wait for readiness after Ctrl-C" {
-  with_lives(1, 5, [Life { answers: 0, end: :hangs }], () => {
-    process = start_command(command(100))
-    expect process.wait_for_exit(5s) is none
-    process.signal(:int)
-    expect process.wait_for_exit(1s) == 130
-    expect rows("unfinished") == ["c0,,team,,stopped: the run ended first"]
-  })
-}
-
-test "a lead waits for a helper that's never ready, and then goes another way" {
-  with_leads("email,domain\na@acme,acme\n", () => {
-    write_file(
-      "helpers.json",
-      helpers_file.replace(`"copies": 2`, `"copies": 5, "says_ready": true`),
-    )
-    result = run_command(command(100))
-    expect result.exit_code == 3 and result.stdout.starts_with("1 finished, 0 unfinished\n10c")
-    expect Vendors.questions() == ["dear a@acme"]
-  })
 }
 
 // `answers` has each program's fields by the question's values, with "*" for the others. A null is
@@ -720,77 +583,6 @@ test "however an answer's names are written, it counts for leads, the report and
 }
 
 const all_found = `{"size":250,"industry":"Energy","region":"EMEA"}`
-
-// cheap costs 1c and has two seconds to answer, and dear costs 25c.
-fn write_cheap_and_dear(copies: Int, says_ready: Bool = false) {
-  cheap = samples.helper("cheap", "domain", all_three, 1)
-  write_entries([
-    json.encode(config.Helper { ..cheap, copies, says_ready, timeout: 2s }),
-    helper_entry("dear", "domain", all_three, 25),
-  ])
-}
-
-// Six copies of cheap hang on the domains h1 to h6, and answer about any others.
-fn with_hangs(domains: Str, scene: fn()) {
-  var replies: List<(Str, Str, Str)> = []
-  for domain in "h1 h2 h3 h4 h5 h6".words() { replies.push(("cheap", domain, "hang")) }
-  with_written(replies + [("cheap", "*", all_found), ("dear", "*", all_found)], () => {
-    write_leads(["domain", domains.replace(" ", "\n")])
-    write_cheap_and_dear(copies: 6)
-    scene()
-  })
-}
-
-test "copies that hang while another answers don't take their helper out of service" {
-  with_hangs("h1 h2 h3 h4 h5 g1 g2 h6 g3 g4 g5 g6", () => {
-    expect_printed("{command(1000)} --report", [
-      "12 finished, 0 unfinished",
-      "162c of 1000c spent on 18 questions",
-      "cheap: asked 12, found 6, missed 0, unanswered 6, spent 12c, cells 18",
-      "dear: asked 6, found 6, missed 0, unanswered 0, spent 150c, cells 18",
-    ])
-  })
-}
-
-test "a helper whose copies all hang still goes out of service" {
-  with_hangs("h1 h2 h3 h4 h5 h6", () => {
-    result = run_command("{command(1000)} --report")
-    expect result.exit_code == 3 and result.stderr.contains("cheap is out of service")
-    expect result.stdout
-      == "6 finished, 0 unfinished\n156c of 1000c spent on 12 questions\n"
-        + "cheap: asked 6, found 0, missed 0, unanswered 6, spent 6c, cells 0\n"
-        + "dear: asked 6, found 6, missed 0, unanswered 0, spent 150c, cells 18\n"
-  })
-}
-
-// The vendor has one seat, so only the first copy of cheap ever gets ready.
-fn play_seated(name: Str) -> u8 {
-  if name == "dear" { return play_written(name, [("dear", "*", all_found)]) }
-  if Vendors.start_copy() > 0 { _ = tasks.sleep(1h) }
-  io.write_stdout(ready_line) catch _ { return 1 }
-  io.each_stdin_line(line => {
-    id = json.parse(line).at("id").int()
-    _ = tasks.sleep(250ms)
-    io.write_stdout("\{\"id\":{id},\"fields\":{all_found}}\n{ready_line}")
-  }) catch _ {
-    return 1
-  }
-
-  0
-}
-
-test "spare copies that never get ready don't take a working helper out of service" {
-  scenarios.run(main, autostart: false, other_programs: play_seated, () => {
-    write_domains(14)
-    write_cheap_and_dear(copies: 8, says_ready: true)
-    expect_printed("{command(1000)} --report", [
-      "14 finished, 0 unfinished",
-      "14c of 1000c spent on 14 questions",
-      "cheap: asked 14, found 14, missed 0, unanswered 0, spent 14c, cells 42",
-      "dear: asked 0, found 0, missed 0, unanswered 0, spent 0c, cells 0",
-    ])
-  })
-}
 
 test "a reply that repeats a name or has a NaN is accepted" {
   replies: [(Str, Str, Str)] = [

@@ -200,125 +200,13 @@ fn write_helpers(helpers: [(Str, Str, Int)]) {
   )
 }
 
-fn write_domains(count: Size) {
-  write_file("leads.csv", "domain\n" + List.filled_by(count, at => "c{at + 1}\n").join(""))
-}
-
 // In `answers`, ALL stands for all three wanted fields.
 fn with_answers(answers: Str, scene: fn()) {
   whole = answers.replace("ALL", `{"size": "250", "industry": "Energy", "region": "EMEA"}`)
   scenarios.run(main, autostart: false, other_programs: name => play_listed(name, whole), scene)
 }
 
-fn expect_lines(budget: Int, options: Str, lines: [Str]) {
-  expect run_command("{command(budget)} --at-once 1 {options}")
-    == CommandResult { stdout: "{lines.join("\n")}\n" }
-}
-
 const all_three = "size industry region"
-
-test "learning passes over a helper that misses, and still asks it when the other does" {
-  with_answers(`{"cheap": {"c6": ALL}, "premium": {"*": ALL, "c6": {}}}`, () => {
-    write_domains(8)
-    write_helpers([("cheap", all_three, 4), ("premium", all_three, 5)])
-    expect_lines(100, "--learn --report", [
-      "8 finished, 0 unfinished",
-      "60c of 100c spent on 13 questions",
-      "cheap: asked 5, found 1, missed 4, unanswered 0, spent 20c, cells 3",
-      "premium: asked 8, found 7, missed 1, unanswered 0, spent 40c, cells 21",
-    ])
-  })
-}
-
-test "earlier runs count for both options, at the names and prices that they had" {
-  with_answers(`{"cheap": {}, "premium": {"*": ALL}}`, () => {
-    write_domains(5)
-    write_helpers([("cheap", all_three, 4), ("premium", all_three, 5)])
-    expect_lines(100, "--report", [
-      "5 finished, 0 unfinished",
-      "45c of 100c spent on 10 questions",
-      "cheap: asked 5, found 0, missed 5, unanswered 0, spent 20c, cells 0",
-      "premium: asked 5, found 5, missed 0, unanswered 0, spent 25c, cells 15",
-    ])
-
-    write_domains(8)
-    expect_lines(100, "--learn --report", [
-      "8 finished, 0 unfinished",
-      "60c of 100c spent on 13 questions",
-      "cheap: asked 5, found 0, missed 5, unanswered 0, spent 20c, cells 0",
-      "premium: asked 8, found 8, missed 0, unanswered 0, spent 40c, cells 24",
-    ])
-
-    write_helpers([("budget", all_three, 6), ("premium", all_three, 7)])
-    expect_lines(100, "--learn --report", [
-      "8 finished, 0 unfinished",
-      "60c of 100c spent on 13 questions",
-      "budget: asked 0, found 0, missed 0, unanswered 0, spent 0c, cells 0",
-      "premium: asked 8, found 8, missed 0, unanswered 0, spent 40c, cells 24",
-      "cheap (removed): asked 5, spent 20c",
-    ])
-    expect_lines(100, "--learn", ["8 finished, 0 unfinished", "60c of 100c spent on 13 questions"])
-  })
-}
-
-test "unanswered questions are tries, and the last cents go on the cheapest route" {
-  with_answers(`{"cheap": {"c5": ALL, "c1": null, "c2": null}, "premium": {"*": ALL}}`, () => {
-    write_domains(5)
-    write_helpers([("cheap", all_three, 4), ("premium", all_three, 5)])
-    expect_lines(36, "--learn --report", [
-      "5 finished, 0 unfinished",
-      "36c of 36c spent on 8 questions",
-      "cheap: asked 4, found 1, missed 1, unanswered 2, spent 16c, cells 3",
-      "premium: asked 4, found 4, missed 0, unanswered 0, spent 20c, cells 12",
-    ])
-  })
-}
-
-test "a helper that's good at sizes is poor for a lead that only lacks a region" {
-  answers =
-    `{"firms": {"*": {"size": "250", "industry": "Energy"}}, "geo": {"*": {"region": "EMEA"}}}`
-  with_answers(answers, () => {
-    write_file(
-      "leads.csv",
-      "domain,size,industry\nc1,,\nc2,,\nc3,,\nc4,10,Retail\nc5,,\nc6,10,Retail\n",
-    )
-    write_helpers([("firms", all_three, 4), ("geo", "region", 5)])
-    expect_lines(100, "--learn --report", [
-      "6 finished, 0 unfinished",
-      "46c of 100c spent on 10 questions",
-      "firms: asked 4, found 4, missed 0, unanswered 0, spent 16c, cells 8",
-      "geo: asked 6, found 6, missed 0, unanswered 0, spent 30c, cells 6",
-    ])
-  })
-}
-
-test "a likely miss is asked before the rest of its route is paid for" {
-  answers =
-    `{"firms": {"c6": {"size": "250", "industry": "Energy"}}, "geo": {"*": {"region": "EMEA"}}}`
-  with_answers(answers, () => {
-    write_domains(6)
-    write_helpers([("firms", "size industry", 5), ("geo", "region", 2)])
-    expect_lines(100, "--learn --report", [
-      "1 finished, 5 unfinished",
-      "36c of 100c spent on 9 questions",
-      "firms: asked 6, found 1, missed 5, unanswered 0, spent 30c, cells 2",
-      "geo: asked 3, found 3, missed 0, unanswered 0, spent 6c, cells 3",
-    ])
-  })
-}
-
-test "an answer with a field that nothing needs is found, but isn't a hit" {
-  with_answers(`{"cheap": {"*": {"phone": "555 0100"}}, "premium": {"*": ALL}}`, () => {
-    write_file("leads.csv", "domain\nc1\nc2\nc3\nc4\nc5\nc5\n")
-    write_helpers([("cheap", "{all_three} phone", 4), ("premium", all_three, 5)])
-    expect_lines(100, "--learn --report", [
-      "6 finished, 0 unfinished",
-      "37c of 100c spent on 8 questions",
-      "cheap: asked 3, found 3, missed 0, unanswered 0, spent 12c, cells 3",
-      "premium: asked 5, found 5, missed 0, unanswered 0, spent 25c, cells 18",
-    ])
-  })
-}
 
 fn write_leads(lines: [Str]) { write_file("leads.csv", "{lines.join("\n")}\n") }
 

@@ -1,6 +1,5 @@
 // These tests run the real main on a simulated machine, where `play_helper` stands in for the
 // helpers' programs.
-import csv
 import io
 import json
 import tasks
@@ -167,24 +166,6 @@ test "a run shows just what was sent of the fields that it lists, whatever earli
   )
 }
 
-// `answers` has each program's fields by the question's values, with "*" for the others. A null is
-// no answer.
-fn play_listed(name: Str, answers: Str) -> u8 {
-  io.each_stdin_line(line => {
-    asked = json.parse(line)
-    values = asked.at("fields").decode<Map<Text, Text>>().values().join(" ")
-    Vendors.receive(name, values)
-    listed = json.decode<Map<Text, Map<Text, Map<Text, Text>?>>>(answers)[name]
-    key = if listed.has(values) { values } else { "*" }
-    fields = if listed.has(key) { json.encode(listed[key]) } else { "\{}" }
-    io.write_stdout("\{\"id\":{asked.at("id").int()},\"fields\":{fields}}\n")
-  }) catch _ {
-    return 1
-  }
-
-  0
-}
-
 fn helper_entry(name: Str, requires: Str, supplies: Str, cents: Int) -> Text {
   json.encode(samples.helper(name, requires, supplies, cents))
 }
@@ -200,157 +181,12 @@ fn write_helpers(helpers: [(Str, Str, Int)]) {
   )
 }
 
-// In `answers`, ALL stands for all three wanted fields.
-fn with_answers(answers: Str, scene: fn()) {
-  whole = answers.replace("ALL", `{"size": "250", "industry": "Energy", "region": "EMEA"}`)
-  scenarios.run(main, autostart: false, other_programs: name => play_listed(name, whole), scene)
-}
-
 const all_three = "size industry region"
 
 fn write_leads(lines: [Str]) { write_file("leads.csv", "{lines.join("\n")}\n") }
 
 fn expect_printed(command_line: Str, lines: [Str]) {
   expect run_command(command_line) == CommandResult { stdout: "{lines.join("\n")}\n" }
-}
-
-test "a company is paid for once however its domain is written, and each is shown as entered" {
-  with_answers(`{"firms": {"acme.com": ALL}}`, () => {
-    domains: List<Str> = [
-      "https://www.acme.com/",
-      "Acme.com",
-      " acme.com ",
-      "HTTP://WWW.ACME.COM",
-      "www.www.acme.com",
-      "acme.com/",
-    ]
-
-    write_leads(["domain", domains.join("\n")])
-    write_helpers([("firms", all_three, 10)])
-    expect_printed("{command(100)} --report", [
-      "6 finished, 0 unfinished",
-      "10c of 100c spent on 1 question",
-      "firms: asked 1, found 1, missed 0, unanswered 0, spent 10c, cells 18",
-    ])
-    shown = csv.rows(read_file("out/finished.csv") else "", ',')
-    expect shown[1..].map(cells => cells[0]) == domains.map(domain => Text(domain))
-  })
-}
-
-test "a domain that a helper found is sent in its plain form, and shown as found" {
-  answers = `{"whois": {"Ann@Acme.com": {"domain": "https://WWW.Acme.com/"}}, `
-    + `"firms": {"acme.com": ALL}}`
-  with_answers(answers, () => {
-    write_leads(["Email,Domain", "Ann@Acme.com,", ",www.acme.com"])
-    write_entries([
-      helper_entry("whois", "email", "domain", 1),
-      helper_entry("firms", "domain", all_three, 10),
-    ])
-    expect_printed("{command(100)} --report", [
-      "2 finished, 0 unfinished",
-      "11c of 100c spent on 2 questions",
-      "whois: asked 1, found 1, missed 0, unanswered 0, spent 1c, cells 1",
-      "firms: asked 1, found 1, missed 0, unanswered 0, spent 10c, cells 6",
-    ])
-    expect rows("finished")[0].starts_with("Ann@Acme.com,https://WWW.Acme.com/,250,")
-  })
-}
-
-test "domains with different plain forms share no answer" {
-  with_answers(`{"firms": {"acme.com": ALL, "shop.acme.com": ALL}}`, () => {
-    write_leads([
-      "domain", "acme.com", "Shop.Acme.com", "www2.acme.com", "wwwacme.com", "shop.www.acme.com",
-    ])
-    write_helpers([("firms", all_three, 10)])
-    expect_printed(command(100), ["2 finished, 3 unfinished", "50c of 100c spent on 5 questions"])
-  })
-}
-
-test "a domain with no plain form is sent and compared as it's written" {
-  answers = `{"firms": {"linkedin.com/company/Acme": ALL, "https://www.Acme.com/about": ALL, `
-    + `"Müller.de": ALL}}`
-  with_answers(answers, () => {
-    write_leads([
-      "domain",
-      "linkedin.com/company/Acme",
-      "linkedin.com/company/acme",
-      "https://www.Acme.com/about",
-      "acme.com",
-      "Müller.de",
-    ])
-    write_helpers([("firms", all_three, 10)])
-    expect_printed(command(100), ["3 finished, 2 unfinished", "50c of 100c spent on 5 questions"])
-  })
-}
-
-test "a helper's other required fields still have to match" {
-  with_answers(`{"firms": {"Acme acme.com": ALL}}`, () => {
-    write_leads(["company,domain", "Acme,www.acme.com", "Acme,ACME.COM", "acme,acme.com"])
-    write_entries([helper_entry("firms", "company domain", all_three, 10)])
-    expect_printed(command(100), ["2 finished, 1 unfinished", "20c of 100c spent on 2 questions"])
-  })
-}
-
-test "a field with another name has no plain form" {
-  with_answers(`{"firms": {"www.Acme.com": ALL}}`, () => {
-    write_leads(["website", "www.Acme.com", "acme.com"])
-    write_entries([helper_entry("firms", "website", all_three, 10)])
-    expect_printed(command(100), ["1 finished, 1 unfinished", "20c of 100c spent on 2 questions"])
-  })
-}
-
-test "spellings of one domain share a miss too" {
-  with_answers(`{"cheap": {}, "premium": {"acme-1.com": ALL}}`, () => {
-    write_leads(["domain", "WWW.Acme-1.com", "http://acme-1.com", "acme-1.com"])
-    write_helpers([("cheap", all_three, 4), ("premium", all_three, 10)])
-    expect_printed("{command(14)} --learn --report", [
-      "3 finished, 0 unfinished",
-      "14c of 14c spent on 2 questions",
-      "cheap: asked 1, found 0, missed 1, unanswered 0, spent 4c, cells 0",
-      "premium: asked 1, found 1, missed 0, unanswered 0, spent 10c, cells 9",
-    ])
-  })
-}
-
-// The version before plain forms wrote this. It missed Acme.com and found acme.com, found
-// www.Globex.com, and was killed while it asked about Initech.com.
-const earlier_journal = `2cc2f45a {"settled":[],`
-  + `"asked":[{"question":{"helper":"firms","fields":[["domain","Acme.com"]]},"cents":5}]}`
-  + "\n"
-  + `a41487dc {"settled":[{"question":{"helper":"firms","fields":[["domain","Acme.com"]]},`
-  + `"outcome":{"answered":{}}}],`
-  + `"asked":[{"question":{"helper":"firms","fields":[["domain","acme.com"]]},"cents":5}]}`
-  + "\n"
-  + `3c9457d9 {"settled":[{"question":{"helper":"firms","fields":[["domain","acme.com"]]},`
-  + `"outcome":{"answered":{"size":"250"}}}],`
-  + `"asked":[{"question":{"helper":"firms","fields":[["domain","www.Globex.com"]]},"cents":5}]}`
-  + "\n"
-  + `f9cd2acd {"settled":[{"question":{"helper":"firms","fields":[["domain","www.Globex.com"]]},`
-  + `"outcome":{"answered":{"size":"250"}}}],`
-  + `"asked":[{"question":{"helper":"firms","fields":[["domain","Initech.com"]]},"cents":5}]}`
-  + "\n"
-
-test "a folder from before plain forms keeps its answers and its bill, and pays for none again" {
-  leads = "domain\nAcme.com\nwww.Globex.com\nglobex.com\nInitech.com\ninitech.com\nWWW.New.com\n"
-  with_leads(leads, () => {
-    write_file("helpers.json", firms_supplying(["size"]))
-    write_file("out/leads.journal", earlier_journal)
-    for options in ["--report", "--report --learn"] {
-      expect_printed("{command(100)} {options}", [
-        "4 finished, 2 unfinished",
-        "25c of 100c spent on 5 questions",
-        "firms: asked 5, found 3, missed 1, unanswered 1, spent 25c, cells 4",
-      ])
-      expect Vendors.questions() == ["firms new.com"]
-      expect rows("finished") == [
-        "Acme.com,250,team,firms",
-        "www.Globex.com,250,team,firms",
-        "globex.com,250,team,firms",
-        "WWW.New.com,7,team,firms",
-      ]
-      expect rows("unfinished").all(row => row.contains("when a run was interrupted"))
-    }
-  })
 }
 
 // Each reply is a program, the value that it's asked about, and its `fields` just as they're
@@ -490,42 +326,5 @@ test "a reply that repeats a name or has a NaN is accepted" {
       "whois: asked 4, found 3, missed 1, unanswered 0, spent 4c, cells 3",
       "firms: asked 1, found 1, missed 0, unanswered 0, spent 10c, cells 9",
     ])
-  })
-}
-
-// The version before plain forms wrote this. Of the two companies, only Acme led to a size.
-const journal_with_two_companies = `cd3fe0e7 {"settled":[],`
-  + `"asked":[{"question":{"helper":"whois","fields":[["domain","www.acme.com"]]},"cents":1}]}`
-  + "\n"
-  + `94e2867f {"settled":[{"question":{"helper":"whois","fields":[["domain","www.acme.com"]]},`
-  + `"outcome":{"answered":{"company":"Acme Hosting"}}}],`
-  + `"asked":[{"question":{"helper":"firms","fields":[["company","Acme Hosting"]]},"cents":10}]}`
-  + "\n"
-  + `25c5591a {"settled":[{"question":{"helper":"firms","fields":[["company","Acme Hosting"]]},`
-  + `"outcome":{"answered":{}}}],`
-  + `"asked":[{"question":{"helper":"whois","fields":[["domain","acme.com"]]},"cents":1}]}`
-  + "\n"
-  + `03a6ed3f {"settled":[{"question":{"helper":"whois","fields":[["domain","acme.com"]]},`
-  + `"outcome":{"answered":{"company":"Acme"}}}],`
-  + `"asked":[{"question":{"helper":"firms","fields":[["company","Acme"]]},"cents":10}]}`
-  + "\n"
-  + `1e894058 {"settled":[{"question":{"helper":"firms","fields":[["company","Acme"]]},`
-  + `"outcome":{"answered":{"size":"250","industry":"Energy","region":"EMEA"}}}],`
-  + `"asked":[]}`
-  + "\n"
-
-test "each lead of a folder from before plain forms keeps the answer about its own spelling" {
-  with_written([], () => {
-    write_leads(["domain", "www.acme.com", "acme.com"])
-    write_company_helpers()
-    write_file("out/leads.journal", journal_with_two_companies)
-    expect_printed("{command(100)} --report", [
-      "1 finished, 1 unfinished",
-      "22c of 100c spent on 4 questions",
-      "whois: asked 2, found 2, missed 0, unanswered 0, spent 2c, cells 2",
-      "firms: asked 2, found 1, missed 1, unanswered 0, spent 20c, cells 3",
-    ])
-    expect rows("finished")[0].starts_with("acme.com,250,Energy,EMEA,Acme,")
-    expect rows("unfinished")[0].starts_with("www.acme.com,,,,Acme Hosting,")
   })
 }

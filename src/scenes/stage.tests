@@ -1,7 +1,7 @@
 // How to set a scene, run the program in it and read what it wrote.
 import server/scenarios { CommandResult, read_file, run_command, write_file }
 import ../main
-import ./vendors { Role, Step, Vendor, Vendors }
+import ./vendors { Role, Step, Vendor, Vendors, all_three, answering }
 
 // What the simulated machine starts with. Without `wanted`, the helpers file leaves that key out.
 pub data Scene {
@@ -56,6 +56,29 @@ pub fn look_up(asked: vendors.Asked) -> List<Step> {
 
   is_slow = asked.helper == "firms" and asked.about == "slow"
   [:sleep(if is_slow { 1h } else { 1s }), :print(vendors.reply(asked.id, fields))]
+}
+
+// whois finds a domain's company for 1c, and firms finds the wanted fields of a company for 10c.
+pub fn by_company(
+  leads: Str,
+  whois: List<(Text, Text)> = [],
+  firms: List<(Text, Text)> = [],
+  wanted: Str = all_three,
+) -> Scene {
+  Scene {
+    leads,
+    wanted,
+    helpers: [
+      Vendor { name: "whois", supplies: "company", cents: 1, roles: answering(whois) },
+      Vendor {
+        name: "firms",
+        requires: "company",
+        supplies: wanted,
+        cents: 10,
+        roles: answering(firms),
+      },
+    ],
+  }
 }
 
 pub fn command(budget: Int, options: Str = "") -> Text {

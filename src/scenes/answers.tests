@@ -160,3 +160,16 @@ test "a reply that repeats a name or has a NaN is accepted" {
     ])
   })
 }
+
+test "an answer with only a list, a true and a blank is a miss" {
+  roles =
+    answering([("a.com", `{"size":[250],"industry":true,"region":" "}`), ("b.com", all_found)])
+  helpers = [Vendor { name: "firms", cents: 5, roles }]
+  play(Scene { leads: "domain,size\na.com,\nb.com,40\n", helpers }, () => {
+    expect_printed(command(100, "--report"), [
+      "1 finished, 1 unfinished",
+      "10c of 100c spent on 2 questions",
+      "firms: asked 2, found 1, missed 1, unanswered 0, spent 10c, cells 2",
+    ])
+  })
+}

@@ -1,7 +1,7 @@
 // What is paid for, in one run and over several.
 import server/scenarios { run_command }
-import ./stage { command, play, rows, three_vendors }
-import ./vendors { Accounts, Vendors }
+import ./stage { Scene, command, expect_printed, play, rows, three_vendors }
+import ./vendors { Accounts, Vendor, Vendors, all_found, answering }
 
 with scenarios, Vendors = Accounts.new()
 
@@ -33,5 +33,32 @@ test "a second run asks nothing, and a larger budget only pays for what's left" 
 
     result = run_command(command(13))
     expect result.exit_code == 2 and result.stderr.contains("earlier runs spent 14c")
+  })
+}
+
+test "a lead whose route costs too much is passed over for a cheaper one, until there's more money" {
+  found = answering([
+    ("ann@acme.com", `{"domain":"acme.com"}`),
+    ("bo@globex.com", `{"domain":"globex.com"}`),
+  ])
+
+  helpers = [
+    Vendor { name: "whois", requires: "email", supplies: "domain", cents: 2, roles: found },
+    Vendor { name: "firms", cents: 5, roles: answering([("*", all_found)]) },
+  ]
+
+  leads = "email,domain\nann@acme.com,\nbo@globex.com,\n,initech.com\n"
+  play(Scene { leads, helpers }, () => {
+    expect_printed(command(12, "--report"), [
+      "2 finished, 1 unfinished",
+      "12c of 12c spent on 3 questions",
+      "whois: asked 1, found 1, missed 0, unanswered 0, spent 2c, cells 1",
+      "firms: asked 2, found 2, missed 0, unanswered 0, spent 10c, cells 6",
+    ])
+
+    result = run_command(command(11))
+    expect result.exit_code == 2 and result.stdout == "" and result.stderr.contains("12c")
+    expect_printed(command(19), ["3 finished, 0 unfinished", "19c of 19c spent on 5 questions"])
+    expect Vendors.bill() == 19
   })
 }

@@ -1,6 +1,6 @@
 // One company, however its domain is written, in new folders and old ones.
 import csv
-import server/scenarios { read_file }
+import server/scenarios { read_file, run_command, write_file }
 import ./stage { Scene, by_company, command, expect_printed, look_up, play, rows }
 import ./vendors { Accounts, Role, Vendor, Vendors, all_found, answering }
 
@@ -165,5 +165,56 @@ test "each lead of a folder from before plain forms keeps the answer about its o
     ])
     expect rows("finished")[0].starts_with("acme.com,250,Energy,EMEA,Acme,")
     expect rows("unfinished")[0].starts_with("www.acme.com,,,,Acme Hosting,")
+  })
+}
+
+// firms gave www.acme.com the size 10. Then geo gave acme.com 20, and firms gave it 30.
+const journal_with_three_sizes = `3ce1ea88 {"settled":[],`
+  + `"asked":[{"question":{"helper":"firms","fields":[["domain","www.acme.com"]]},"cents":5}]}`
+  + "\n"
+  + `50cfc46e {"settled":[{"question":{"helper":"firms","fields":[["domain","www.acme.com"]]},`
+  + `"outcome":{"answered":{"size":"10"}}}],`
+  + `"asked":[{"question":{"helper":"geo","fields":[["domain","acme.com"]]},"cents":2}]}`
+  + "\n"
+  + `1e030ac9 {"settled":[{"question":{"helper":"geo","fields":[["domain","acme.com"]]},`
+  + `"outcome":{"answered":{"size":"20"}}}],`
+  + `"asked":[{"question":{"helper":"firms","fields":[["domain","acme.com"]]},"cents":5}]}`
+  + "\n"
+  + `88aee3ba {"settled":[{"question":{"helper":"firms","fields":[["domain","acme.com"]]},`
+  + `"outcome":{"answered":{"size":"30"}}}],"asked":[]}`
+  + "\n"
+
+fn three_sizes() -> Scene {
+  Scene {
+    leads: "domain\nwww.acme.com\nacme.com\nACME.COM\n",
+    helpers: [
+      Vendor { name: "firms", supplies: "size", cents: 5 },
+      Vendor { name: "geo", supplies: "size", cents: 2 },
+    ],
+    wanted: "size",
+    journal: journal_with_three_sizes,
+  }
+}
+
+test "another helper's older answer beats the one about a lead's own spelling" {
+  play(three_sizes(), () => {
+    write_file("out/leads.journal.size", "09be594d 669\n")
+    expect_printed(command(100, "--report"), [
+      "3 finished, 0 unfinished",
+      "12c of 100c spent on 3 questions",
+      "firms: asked 2, found 2, missed 0, unanswered 0, spent 10c, cells 2",
+      "geo: asked 1, found 1, missed 0, unanswered 0, spent 2c, cells 1",
+    ])
+    expect rows("finished")
+      == ["www.acme.com,10,team,firms", "acme.com,20,team,geo", "ACME.COM,10,team,firms"]
+  })
+}
+
+test "an older folder whose journal has lost its last lines is refused" {
+  shortened = journal_with_three_sizes.lines()[..2].join("\n") + "\n"
+  play(Scene { ..three_sizes(), journal: shortened }, () => {
+    write_file("out/leads.journal.size", "09be594d 669\n")
+    result = run_command(command(100))
+    expect result.exit_code == 2 and result.stdout == "" and result.stderr.contains("damaged")
   })
 }

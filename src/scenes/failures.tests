@@ -74,3 +74,18 @@ test "spare copies that never get ready don't take a working helper out of servi
     ])
   })
 }
+
+test "a miss starts the count again, and the fifth unusable answer after it is the last" {
+  leads = "domain\nb1.com\nb2.com\nb3.com\nb4.com\nm1.com\n"
+    + "b5.com\nb6.com\nb7.com\nb8.com\nb9.com\ng1.com\n"
+  roles = answering([("m1.com", `{}`), ("g1.com", all_found), ("*", "null")])
+  play(cheap_and_dear(leads, copies: 1, roles: roles), () => {
+    result = run_command(command(1000, "--at-once 1 --report"))
+    expect result.exit_code == 3 and result.stderr.contains("cheap is out of service")
+    expect result.stdout
+      == "11 finished, 0 unfinished\n285c of 1000c spent on 21 questions\n"
+        + "cheap: asked 10, found 0, missed 1, unanswered 9, spent 10c, cells 0\n"
+        + "dear: asked 11, found 11, missed 0, unanswered 0, spent 275c, cells 33\n"
+    expect Vendors.bill() == 285
+  })
+}

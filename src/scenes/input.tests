@@ -9,6 +9,7 @@ test "a mistake in the input is reported before anything is spent" {
   (file, contents, message) = each(
     ("leads.csv", "email,size\na@acme,\nb\n", "line 3"),
     ("leads.csv", "email,Email\n", "two columns"),
+    ("leads.csv", "domain,size, Size\nacme.com,,\n", "two columns"),
     ("helpers.json", `{"helpers":[{"name":"a"}]}`, "helpers[0]"),
   )
 
@@ -16,6 +17,7 @@ test "a mistake in the input is reported before anything is spent" {
     write_file(file, contents)
     result = run_command(command(100))
     expect result.exit_code == 2 and result.stderr.contains(message) and Vendors.bill() == 0
+    expect result.stdout == ""
   })
 }
 

@@ -1,5 +1,7 @@
 import random
-import ./samples { answer, enter, helper, lead_with, pairs, question, three_helpers }
+import ./samples {
+  answer, enter, helper, lead_with, pairs, question, some_fields, some_pairs, three_helpers,
+}
 
 fn desk_with(budget: Size, entered: [Str]) -> Desk {
   Desk.new(three_helpers(), entered.map(text => lead_with(text)), Ledger.new(budget), 10)
@@ -133,16 +135,6 @@ test "learning finishes nearly as many leads as leaving a poor helper out, which
   expect finished_with_6000_cents(false) < 470 and finished_with_6000_cents(true) >= 590
 }
 
-fn some_fields(edit rng: random.Rng, count: Int, with_values: Bool) -> Text {
-  var text = ""
-  for _ in 0..count {
-    field = rng.below(5)
-    text.add(if with_values { "f{field}={rng.below(2)} " } else { "f{field} " })
-  }
-
-  text
-}
-
 // Plays the helpers, who answer in any order and with any fields. It keeps its own accounts.
 test "the rules hold whatever the helpers do, and a second run changes nothing" (
   seed: u32,
@@ -151,12 +143,12 @@ test "the rules hold whatever the helpers do, and a second run changes nothing" 
   var rng = random.new(Int(seed)), config = Config { wanted: ["f0", "f1"], helpers: [] }
   for at in 0..5 {
     requires = "f{rng.below(5)}"
-    supplies = some_fields(edit rng, 2, false)
+    supplies = some_fields(edit rng, 2)
     config.helpers.push(helper("h{at}", requires, supplies, rng.below(5)))
   }
 
   var entered = List<Lead>()
-  for _ in 0..8 { entered.push(lead_with(some_fields(edit rng, 2, true))) }
+  for _ in 0..8 { entered.push(lead_with(some_pairs(edit rng, 2, values: 2))) }
   (budget, at_once) = (rng.below(30), 1 + rng.below(8))
   in_service = List.filled(5, true)
 
@@ -178,7 +170,7 @@ test "the rules hold whatever the helpers do, and a second run changes nothing" 
     outcome: Outcome = if rng.below(5) == 0 {
       :timed_out
     } else {
-      answer(some_fields(edit rng, 5, true))
+      answer(some_pairs(edit rng, 5, values: 2))
     }
 
     desk.settle(awaited.remove(rng.below(awaited.size)), outcome)

@@ -1,5 +1,5 @@
 import random
-import ./samples { answer, enter, helper, lead_with, question, score_in }
+import ./samples { answer, enter, helper, lead_with, question, score_in, some_pairs }
 
 // Nothing needs a phone number, and only geo needs a domain.
 fn settings() -> Config {
@@ -45,10 +45,7 @@ test "a hit has a field that the lead lacks, that's listed, and that's wanted or
   expect firms_score(book, entered) == Score { tries: 1, hits }
 }
 
-fn some_pairs(edit rng: random.Rng) -> Text {
-  fields = ["size", "region", "industry", "domain", "phone"]
-  fields.filter(_ => rng.below(3) == 0).map(field => "{field}=x").join(" ")
-}
+const sample_fields = "size region industry domain phone"
 
 test "a score is what the ledger shows, across many blocks and for any lead" (seed: u32) {
   var rng = random.new(Int(seed)), book = Ledger.new(0)
@@ -56,17 +53,19 @@ test "a score is what the ledger shows, across many blocks and for any lead" (se
   var histories = Histories.new(config, book)
   for at in 0..300 {
     to = if rng.below(5) == 0 { "geo" } else { "firms" }
+    (given, entered) = (rng.below(6), rng.below(6))
     outcome: Outcome = match rng.below(10) {
       0 => :timed_out
       1 => :interrupted
-      else => answer(some_pairs(edit rng))
+      else => answer(some_pairs(edit rng, given, values: 1, among: sample_fields))
     }
 
     enter(edit book, to, "email={at}", outcome)
     histories.add(question(to, "email={at}"), outcome)
     if rng.below(100) == 0 { histories = Histories.new(config, book) }
     if rng.below(8) == 0 {
-      (one, lead) = (config.helpers[rng.below(2)], lead_with(some_pairs(edit rng)))
+      one = config.helpers[rng.below(2)]
+      lead = lead_with(some_pairs(edit rng, entered, values: 1, among: sample_fields))
       expect histories.score(one, lead) == score_in(book, config, one, lead)
     }
   }

@@ -1,10 +1,8 @@
 import system { Disks, FakeDisk, FakeLog }
 import ./ledger { Outcome }
-import ./samples { answer, question }
+import ./samples { about, answer }
 
 with Fs, Disk, Disks, FileInfo, FileControl = FakeDisk.new(), Log = FakeLog.new()
-
-fn about(domain: Str) -> Question { question("firms", "domain={domain}") }
 
 // Records a question about each domain in a line of its own, along with the previous one's answer.
 fn ask(domains: [Str]) {

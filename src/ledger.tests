@@ -1,6 +1,4 @@
-import ./samples { question }
-
-fn about(domain: Str) -> Question { Question { helper: "firms", fields: [("domain", domain)] } }
+import ./samples { about, question }
 
 test "the budget can be spent to the last cent, and no further" {
   var ledger = Ledger.new(10)

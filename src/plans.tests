@@ -1,5 +1,5 @@
 import random
-import ./samples { answer, enter, helper, lead_with, question, score_in, three_helpers }
+import ./samples { answer, enter, helper, lead_with, question, score_in, some_pairs, three_helpers }
 
 fn plan_for(entered: Str, book: Ledger, in_service: [Bool] = [true, true, true]) -> Plan {
   var planner = Planner.new(three_helpers()), lead = lead_with(entered)
@@ -151,10 +151,6 @@ fn check_learned(plan: Plan, ways: [Way], cents_left: Int) {
   })
 }
 
-fn some_pairs(edit rng: random.Rng, count: Int) -> Text {
-  List.filled_by(count, _ => "f{rng.below(5)}={rng.below(40)}").join(" ")
-}
-
 // Every price is above 0, so a best subset never has a helper to spare unless it's awaited.
 test "a learning planner does as the rules say, while questions come and go" (seed: u32) {
   var rng = random.new(Int(seed)), config = Config { wanted: ["f0", "f1"], helpers: [] }
@@ -166,7 +162,7 @@ test "a learning planner does as the rules say, while questions come and go" (se
   var book = Ledger.new(rng.below(150)), awaited = List<Question>()
   var planner = Planner.new(config, Learner.new(config, book))
   for _ in 0..60 {
-    var lead = lead_with(some_pairs(edit rng, 3))
+    var lead = lead_with(some_pairs(edit rng, 3, values: 40))
     catch_up(edit lead, config, book)
     if is_finished(lead, config) { continue }
     plan = planner.plan(lead, book, List.filled(5, true))
@@ -178,7 +174,7 @@ test "a learning planner does as the rules say, while questions come and go" (se
 
     if awaited.size > 2 {
       (asked, given) = (awaited.remove(rng.below(3)), rng.below(4))
-      outcome = answer(some_pairs(edit rng, given))
+      outcome = answer(some_pairs(edit rng, given, values: 40))
       expect book.settle(asked, outcome)
       planner.note(asked, outcome)
     }
@@ -217,8 +213,8 @@ table Spelling | written: Str {
 }
 
 // A question that an earlier version asked, and its answer's value for each of `sample_fields`.
-data Paid { to_geo: Bool, about: Spelling, values: [Few?; 3] }
-type Few = Int where 0 <= it <= 2
+data Paid { to_geo: Bool, about: Spelling, values: [SampleValue?; 3] }
+type SampleValue = Int where 0 <= it <= 2
 
 const sample_fields: List<Text> = ["size", "region", "phone"]
 

@@ -2,7 +2,7 @@ import exec { FakeExec, FakeStreams, Script, ScriptStep, Scripts }
 import sim
 import system { FakeLog }
 import ./ledger { Ledger }
-import ./samples { answer, helper, question }
+import ./samples { about, answer, helper, question }
 
 with Exec, Scripts = FakeExec.new(), Net = FakeStreams.new(), Log = FakeLog.new()
 
@@ -16,7 +16,7 @@ fn reply(id: Int, size: Int) -> Text { "\{\"id\":{id},\"fields\":\{\"size\":{siz
 
 fn order_about(domain: Str) -> Order {
   var book = Ledger.new(1)
-  ticket = book.charge(question("firms", "domain={domain}"), 1) else panic("it's the first")
+  ticket = book.charge(about(domain), 1) else panic("it's the first")
   Order { helper: 0, ticket }
 }
 
@@ -216,15 +216,18 @@ fn Pool.send_when_ready(edit self, domain: Str) -> Bool {
   true
 }
 
-// Lets time pass with no lead waiting, as while another helper is at work.
-fn Pool.idle_for(edit self, time: Duration) {
+// Lets time pass with no lead waiting, and returns the replies that came.
+fn Pool.work_for(edit self, time: Duration) -> List<Reply> {
+  var replies = List<Reply>()
   tasks.limit_waits(
     time,
     () => while not tasks.is_canceled() {
       @wait()
-      expect @take_replies().is_empty()
+      replies.append(@take_replies())
     },
   )
+
+  replies
 }
 
 test "getting ready, answering and getting ready again each have the whole timeout" {
@@ -251,7 +254,7 @@ test "repeats count as one, and a ready line while a question is out counts for 
     :read_to_end,
   ])
   expect pool.send_when_ready("a") and pool.outcomes() == [answer("size=10")]
-  pool.idle_for(5s)
+  expect pool.work_for(5s).is_empty()
   expect not pool.reserve(0) and Log.lines.is_empty()
 }
 
@@ -292,7 +295,7 @@ test "unanswered questions and unready copies add up, and being ready doesn't st
 test "while no lead waits, a copy that's late or ends is no failure, and isn't restarted" {
   var pool = announcing_pool([:sleep(each(1s, 1h))], copies: 6)
   expect not pool.is_busy()
-  pool.idle_for(31s)
+  expect pool.work_for(31s).is_empty()
   expect pool.workers.all(worker => worker.state is :down)
   expect pool.failures_in_a_row == [0] and Exec.calls.size == 6
 }
@@ -300,7 +303,7 @@ test "while no lead waits, a copy that's late or ends is no failure, and isn't r
 test "only as many copies are restarted as there are leads waiting" {
   for _ in 0..3 { Exec.register_once("firms", Script { steps: [:sleep(1s)] }) }
   var pool = announcing_pool([:sleep(20s), :stdout(ready), :read_to_end], copies: 3)
-  pool.idle_for(2s)
+  expect pool.work_for(2s).is_empty()
   expect not pool.reserve(0) and pool.send_when_ready("a") and Exec.calls.size == 3 + 2
 }
 
@@ -319,9 +322,9 @@ test "a copy whose short timeout runs out as the pool starts is late, and hasn't
   expect not pool.send_when_ready("a")
 }
 
-// One question, which goes to a copy of its own. The times are in seconds.
-data Turn { after_previous: Few, takes: Few, ending: Ending }
-type Few = Int where 0 <= it <= 4
+// One question, which goes to a copy of its own.
+data Turn { after_previous: Seconds, takes: Seconds, ending: Ending }
+type Seconds = Int where 0 <= it <= 4
 type Ending = finds | misses | garbles | quits | hangs
 type Turns = List<Turn> where 1 <= it.size <= 12
 
@@ -380,7 +383,7 @@ test "however questions overlap, a failure counts just if no other copy answered
   var pool = Pool.start([Helper { ..firms, copies: turns.size, timeout: turn_timeout }])
   began = Clock.monotonic()
   for at, span in spans {
-    pool.work_for(span.sent - (Clock.monotonic() - began))
+    _ = pool.work_for(span.sent - (Clock.monotonic() - began))
     if pool.in_service[0] { pool.send("{at}") }
   }
 
@@ -388,16 +391,6 @@ test "however questions overlap, a failure counts just if no other copy answered
   expected = failures_after(spans)
   expect pool.in_service == [expected is not none]
   if expected is some(count) { expect pool.failures_in_a_row == [count] }
-}
-
-fn Pool.work_for(edit self, time: Duration) {
-  tasks.limit_waits(
-    time,
-    () => while not tasks.is_canceled() {
-      @wait()
-      _ = @take_replies()
-    },
-  )
 }
 
 test "a copy that doesn't get ready has only failed if no other copy answered in the meantime" {
@@ -433,7 +426,7 @@ test "an answer excuses the failures that follow it, in whatever order a paused 
 
   var pool = pool_that([], copies: 6)
   for at in 0..6 { pool.send("{at}") }
-  pool.work_for(100ms)
+  _ = pool.work_for(100ms)
   _ = tasks.sleep(5s)
   expect pool.outcomes().size == 6 and pool.in_service == [true] and pool.failures_in_a_row == [0]
 }

@@ -1,5 +1,5 @@
 import random
-import ./samples { helper }
+import ./samples { helper, some_fields }
 
 fn offers_of(helpers: [Helper]) -> List<Offer> {
   List.filled_by(helpers.size, at => Offer { helper: at, cents: helpers[at].cents })
@@ -57,11 +57,7 @@ test "twenty fields with three suppliers each are planned without trying every m
   expect route(helpers, "x", List.filled_by(20, at => "f{at}").join(" ")).ends_with(": 20")
 }
 
-fn some_fields(edit rng: random.Rng, count: Int) -> Text {
-  var fields = ""
-  for _ in 0..count { fields.add("f{rng.below(6)} ") }
-  fields
-}
+const six_fields = "f0 f1 f2 f3 f4 f5"
 
 // Tries every subset of the helpers.
 fn least_price(helpers: [Helper], known: Str, wanted: Str) -> i128? {
@@ -88,8 +84,8 @@ fn some_helpers(edit rng: random.Rng) -> List<Helper> {
   var helpers = List<Helper>()
   for at in 0..7 {
     (required, supplied, cents) = (rng.below(3), 1 + rng.below(2), rng.below(8))
-    requires = some_fields(edit rng, required)
-    helpers.push(helper("h{at}", requires, some_fields(edit rng, supplied), cents))
+    requires = some_fields(edit rng, required, six_fields)
+    helpers.push(helper("h{at}", requires, some_fields(edit rng, supplied, six_fields), cents))
   }
 
   helpers
@@ -98,8 +94,8 @@ fn some_helpers(edit rng: random.Rng) -> List<Helper> {
 test "the route can be followed, and no set of helpers is cheaper" (seed: u32) {
   var rng = random.new(Int(seed))
   helpers = some_helpers(edit rng)
-  known = some_fields(edit rng, 1)
-  wanted = some_fields(edit rng, 3)
+  known = some_fields(edit rng, 1, six_fields)
+  wanted = some_fields(edit rng, 3, six_fields)
   best = cheapest(helpers, offers_of(helpers), texts(known), texts(wanted))
   expect best?.cents == least_price(helpers, known, wanted)
 
@@ -109,8 +105,8 @@ test "the route can be followed, and no set of helpers is cheaper" (seed: u32) {
 test "no set of helpers is lighter than the lightest route, whose price is real" (seed: u32) {
   var rng = random.new(Int(seed))
   helpers = some_helpers(edit rng)
-  known = some_fields(edit rng, 1)
-  wanted = some_fields(edit rng, 3)
+  known = some_fields(edit rng, 1, six_fields)
+  wanted = some_fields(edit rng, 3, six_fields)
   reweighed = helpers.map(one => Helper { ..one, cents: rng.below(20) })
   weights = reweighed.map(one => Weight(one.cents))
   best = lightest(helpers, offers_of(helpers), weights, texts(known), texts(wanted))

@@ -1,4 +1,5 @@
 // Short ways to write helpers, leads and answers in tests.
+import random
 import ./config { Cents, Config, Field, Helper }
 import ./histories { Score }
 import ./leads { Lead, Question }
@@ -51,16 +52,36 @@ pub fn three_helpers() -> Config {
   }
 }
 
-pub fn question(to: Str, about: Str) -> Question {
-  Question { helper: to, fields: pairs(about).map((field, value) => (Text(field), Text(value))) }
+pub fn question(to: Str, fields: Str) -> Question {
+  Question { helper: to, fields: pairs(fields).map((field, value) => (Text(field), Text(value))) }
 }
+
+pub fn about(domain: Str) -> Question { question("firms", "domain={domain}") }
 
 pub fn answer(fields: Str) -> Outcome { :answered(pairs(fields)) }
 
 // Enters a question that was asked and settled, at no cost.
-pub fn enter(edit book: Ledger, to: Str, about: Str, outcome: Outcome) {
-  expect book.charge(question(to, about), 0) is not none
-  expect book.settle(question(to, about), outcome)
+pub fn enter(edit book: Ledger, to: Str, fields: Str, outcome: Outcome) {
+  expect book.charge(question(to, fields), 0) is not none
+  expect book.settle(question(to, fields), outcome)
+}
+
+const five_fields = "f0 f1 f2 f3 f4"
+
+// So many of these fields, with any repeats, as in "f3 f0".
+pub fn some_fields(edit rng: random.Rng, count: Size, among: Str = five_fields) -> Text {
+  fields = among.words().list()
+  List.filled_by(count, _ => fields[rng.below(fields.size)]).join(" ")
+}
+
+// The same, each with one of so many values, as in "f3=1 f0=0".
+pub fn some_pairs(
+  edit rng: random.Rng,
+  count: Size,
+  values: Size,
+  among: Str = five_fields,
+) -> Text {
+  List.filled_by(count, _ => "{some_fields(edit rng, 1, among)}={rng.below(values)}").join(" ")
 }
 
 // A helper's tries and hits for a lead, counted the slow way.

@@ -7,6 +7,7 @@ import ./config { Config }
 import ./leads { Lead, Question }
 import ./learning { Learner }
 import ./ledger { Ledger, Outcome, Ticket }
+import ./paid_answers
 import ./plans { Planner }
 
 pub type AtOnce = Int where it >= 1, "must be at least 1"
@@ -26,7 +27,8 @@ pub type Desk {
 }
   // Each lead has all that was entered for it, and otherwise only answers to its own questions.
   claim @leads.size == @entered.size and every at, lead in @leads {
-    lead.keeps(@entered[at]) and plans.has_true_sources(lead, @entered[at], @planner.config, @book)
+    lead.keeps(@entered[at])
+      and paid_answers.has_true_sources(lead, @entered[at], @planner.config, @book)
   }
   // No lead is added or lost, and every value stays as it was.
   claim every method {
@@ -192,6 +194,12 @@ pub fn Desk.stop(edit self) {
 fn Desk.catch_up(edit self, at: Size) {
   claim identical(@book, (old self).book)
 
-  plans.catch_up(edit @leads[at], @planner.config, @book)
-  proof plans.sources_add_up(@entered[at], (old @leads)[at], @leads[at], @planner.config, @book)
+  paid_answers.catch_up(edit @leads[at], @planner.config, @book)
+  proof paid_answers.sources_add_up(
+    @entered[at],
+    (old @leads)[at],
+    @leads[at],
+    @planner.config,
+    @book,
+  )
 }

@@ -1,7 +1,7 @@
 // A lead: what's known about it, where each value came from, and what a helper may be asked.
 import json { Json }
 import unicode
-import ./config { Helper }
+import ./config { Config, Helper }
 import ./domains
 
 pub type Source = team | helper(Text)
@@ -72,6 +72,16 @@ pub spec fn Lead.keeps(self, earlier: Lead) -> Bool {
 pub fn Lead.new(take notes: Notes = Map()) -> Lead { Lead { notes } }
 
 pub fn Lead.has(self, field: Str) -> Bool { @values.has(field) }
+
+pub fn Lead.is_finished(self, config: Config) -> Bool {
+  claim result == every field in config.wanted { @values.has(field) }
+
+  config.wanted.all(field => @has(field))
+}
+
+pub fn Lead.has_use_for(self, helper: Helper) -> Bool {
+  helper.supplies.any(field => not @has(field))
+}
 
 // Gives the field this value, unless it has one already or the text is blank.
 pub fn Lead.fill(edit self, field: Str, text: Str, take source: Source) {

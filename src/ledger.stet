@@ -1,8 +1,8 @@
 // Every question that has been paid for, and what came of it.
 import json { Json }
 import ./answers
-import ./config { Cents }
-import ./leads { Question }
+import ./config { Cents, Helper }
+import ./leads { Lead, Question }
 
 pub type Outcome =
   | answered(Map<Text, Text>)  // All that the helper gave, whether or not it's in `supplies`.
@@ -135,6 +135,13 @@ pub fn Ledger.entries_for(self, question: Question) -> List<read Entry> {
   }
 
   found
+}
+
+// What has been asked of the helper about this lead, however its domain was spelled.
+pub fn Ledger.entries_about(self, lead: Lead, helper: Helper) -> List<read Entry> {
+  from self
+
+  @entries_for(lead.question_for(helper) else return [])
 }
 
 // Pays for a question. Returns none if it has been asked before, or the budget doesn't cover it.

@@ -1,9 +1,10 @@
 import random
+import ./paid_answers
 import ./samples { answer, enter, helper, lead_with, question, score_in, some_pairs, three_helpers }
 
 fn plan_for(entered: Str, book: Ledger, in_service: [Bool] = [true, true, true]) -> Plan {
   var planner = Planner.new(three_helpers()), lead = lead_with(entered)
-  catch_up(edit lead, planner.config, book)
+  paid_answers.catch_up(edit lead, planner.config, book)
   planner.plan(lead, book, in_service)
 }
 
@@ -36,23 +37,6 @@ test "a route isn't begun unless the budget covers all of it" {
 
 test "a helper that's out of service is left out of the route" {
   expect plan_for("email=a", Ledger.new(100), [true, false, true]) is :ask(2, _, 10)
-}
-
-test "where helpers disagree, the answer that came first wins" {
-  var book = Ledger.new(0), lead = lead_with("email=a")
-  enter(edit book, "dear", "email=a", answer("domain=first"))
-  enter(edit book, "whois", "email=a", answer("domain=second"))
-  catch_up(edit lead, three_helpers(), book)
-  expect lead.values["domain"].text == "first"
-}
-
-test "a lead takes no answer that's about another value, or to another helper's question" {
-  var book = Ledger.new(0), lead = lead_with("email=x")
-  enter(edit book, "whois", "email=X", answer("domain=other"))
-  enter(edit book, "firms", "domain=x", answer("size=1 region=EU"))
-  enter(edit book, "gone", "email=x", answer("size=2 region=US"))
-  catch_up(edit lead, three_helpers(), book)
-  expect lead == lead_with("email=x")
 }
 
 data Situation { has_field: [Bool; 5], in_service: [Bool; 3], has_firms_missed: Bool, budget: u8 }
@@ -163,8 +147,8 @@ test "a learning planner does as the rules say, while questions come and go" (se
   var planner = Planner.new(config, Learner.new(config, book))
   for _ in 0..60 {
     var lead = lead_with(some_pairs(edit rng, 3, values: 40))
-    catch_up(edit lead, config, book)
-    if is_finished(lead, config) { continue }
+    paid_answers.catch_up(edit lead, config, book)
+    if lead.is_finished(config) { continue }
     plan = planner.plan(lead, book, List.filled(5, true))
     check_learned(plan, ways_for(lead, config, book), book.cents_left())
     if plan is :ask(at, asked, _) {
@@ -193,91 +177,4 @@ test "an earlier version's question about another spelling isn't asked again, wh
   enter(edit book, "firms", "domain=www.X", outcome)
   expect plan_for("domain={each("www.X", "x", "X/")}", book) == :no_route
   expect plan_for("domain=www2.X", book) == :ask(1, question("firms", "domain=www2.x"), 5)
-}
-
-test "every spelling's answer is used, the lead's own or else the oldest stands, and a miss hides none" {
-  (domain, size) = each(("x", "second"), ("X", "first"), ("www.x", "first"), ("http://x", "first"))
-  var book = Ledger.new(0), lead = lead_with("domain={domain}")
-  enter(edit book, "firms", "domain=X", answer(""))
-  enter(edit book, "firms", "domain=www.x", answer("size=first"))
-  enter(edit book, "firms", "domain=x", answer("size=second region=EU"))
-  catch_up(edit lead, three_helpers(), book)
-  expect lead.values["size"].text == size and lead.values["region"].text == "EU"
-}
-
-table Spelling | written: Str {
-  plain        | "x"
-  capital      | "X"
-  with_www     | "www.x"
-  address      | "http://x/"
-}
-
-// A question that an earlier version asked, and its answer's value for each of `sample_fields`.
-data Paid { to_geo: Bool, about: Spelling, values: [SampleValue?; 3] }
-type SampleValue = Int where 0 <= it <= 2
-
-const sample_fields: List<Text> = ["size", "region", "phone"]
-
-fn Paid.helper_name(self) -> Str {
-  if @to_geo { "geo" } else { "firms" }
-}
-
-// Both helpers supply every field. `history` is oldest first, and loses any repeated question.
-fn lead_after(edit history: List<Paid>, own: Spelling, wanted: config.Field) -> Lead {
-  var book = Ledger.new(0), asked = Set<(Bool, Spelling)>(), lead = Lead.new()
-  history.retain(paid => asked.add((paid.to_geo, paid.about)))
-  for paid in history {
-    var given = ""
-    for at, field in sample_fields {
-      if paid.values[at] is some(value) { given.add("{field}={value} ") }
-    }
-
-    enter(edit book, paid.helper_name(), "domain={paid.about.written}", answer(given))
-  }
-
-  helpers = ["firms", "geo"].map(name => helper(name, "domain", sample_fields.join(" "), 1))
-  lead.fill("domain", " {own.written} ", :team)
-  catch_up(edit lead, Config { wanted: [wanted], helpers }, book)
-  lead
-}
-
-test "a lead keeps what one helper said about its own spelling, whatever it said about others" (
-  sample: List<Paid>,
-  own: Spelling,
-) {
-  var history = sample.map(paid => Paid { ..paid, to_geo: false })
-  lead = lead_after(edit history, own, "more")
-  had = history.first_where(paid => paid.about == own) else return
-  for at, field in sample_fields {
-    if had.values[at] is some(value) { expect lead.values[field].text == "{value}" }
-  }
-}
-
-// Straight from the rule in README.md.
-fn standing_value(history: [Paid], own: Spelling, at: Size) -> Value? {
-  for paid in history {
-    value = paid.values[at] else continue
-    rival = history.first_where(other => other.to_geo == paid.to_geo and other.about == own)
-    if rival is some(other) and other.values[at] is some(owns) and owns != value { continue }
-    return Value { text: "{value}", source: :helper(paid.helper_name()) }
-  }
-
-  none
-}
-
-test "each value is the oldest that its helper didn't contradict for the lead's own spelling" (
-  sample: List<Paid>,
-  own: Spelling,
-) {
-  var history = copy sample
-  wants_size = each(true, false)
-  lead = lead_after(edit history, own, if wants_size { "size" } else { "more" })
-
-  // A lead gets the fields of each answer, up to the one that finishes it.
-  last = history.find_where(paid => wants_size and paid.values[0] is not none) else history.size
-  for at, field in sample_fields {
-    is_reached = history.first_items(last + 1).any(paid => paid.values[at] is not none)
-    expected = if is_reached { standing_value(history, own, at) } else { none }
-    expect lead.values.get(field) == expected
-  }
 }

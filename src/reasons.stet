@@ -60,7 +60,7 @@ fn why_no_route(lead: Lead, config: Config, book: Ledger, in_service: [Bool]) ->
 
 // If several spellings of the lead's domain were asked about, this is the one that went best.
 fn outcome_for(lead: Lead, helper: Helper, book: Ledger) -> Outcome? {
-  outcomes = plans.entries_about(lead, helper, book).filter_map(entry => entry.settled?.outcome)
+  outcomes = book.entries_about(lead, helper).filter_map(entry => entry.settled?.outcome)
   outcomes.first_where(outcome => outcome is :answered(fields) and helper.finds_any_in(fields))
     else outcomes.first_where(outcome => outcome is :answered(_))
     else outcomes.first()

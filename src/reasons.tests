@@ -1,8 +1,9 @@
+import ./paid_answers
 import ./samples { answer, enter, lead_with, three_helpers }
 
 fn reason(entered: Str, book: Ledger, in_service: [Bool] = [true, true, true]) -> Text? {
   var planner = Planner.new(three_helpers()), lead = lead_with(entered)
-  plans.catch_up(edit lead, planner.config, book)
+  paid_answers.catch_up(edit lead, planner.config, book)
   why_unfinished(edit planner, lead, book, in_service)
 }
 

@@ -1,5 +1,5 @@
 // Why a value's source stays true as its lead and the ledger grow.
-part of plans
+part of paid_answers
 
 // These fields are in the ledger's answer to the lead's question for the helper at this position.
 spec fn is_answer_for(

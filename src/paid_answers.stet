@@ -1,0 +1,148 @@
+// Fills a lead from the answers that have been paid for, and chooses among those that disagree.
+import ./config { Config, Helper }
+import ./leads { Lead, Question, Value }
+import ./ledger { Ledger }
+
+part proofs/paid_answers
+
+// Each value is as it was in `earlier`, or else names the helper that gave it. That helper lists
+// the field, and gave the value for it in the ledger's answer to a question about this lead.
+pub spec fn has_true_sources(lead: Lead, earlier: Lead, config: Config, book: Ledger) -> Bool {
+  opaque
+  every field, value in lead.values {
+    earlier.values.get(field) == value or was_looked_up(lead, field, value, config, book)
+  }
+}
+
+spec fn was_looked_up(lead: Lead, field: Text, value: Value, config: Config, book: Ledger) -> Bool {
+  opaque
+  any helper in config.helpers {
+    value.source == :helper(helper.name) and helper.can_supply(field) and any question: Question {
+      lead.is_subject_of(question, helper) and book.has_answer(question, field, value.text)
+    }
+  }
+}
+
+// Gives the lead the answers that have been paid for already, for it or for another lead.
+//
+// The oldest answer always goes first. So a later run that reads the same ledger arrives at the
+// same values, even where helpers disagree, and doesn't go on to new questions about different
+// ones. But a helper's value for another spelling of the domain gives way to the one that it gave
+// for the lead's own.
+pub fn catch_up(edit lead: Lead, config: Config, book: Ledger) {
+  // A lookup never overwrites a value.
+  claim lead.keeps(old lead)
+  claim has_true_sources(lead, old lead, config, book)
+
+  while not lead.is_finished(config) {
+    // Values never change, so a question that was about the lead stays so as it learns more.
+    invariant lead.keeps(old lead) and has_true_sources(lead, old lead, config, book)
+
+    spec earlier = lead
+    has_learned = learn_oldest_answer(edit lead, config, book)
+    proof sources_add_up(old lead, earlier, lead, config, book)
+    if not has_learned { return }
+  }
+}
+
+// An answer that fits a lead. If an earlier version asked its helper about several spellings of the
+// domain, `own` is what that helper said about the lead's own.
+data Answer { order: Size, helper: Size, fields: read Map<Text, Text>, own: read Map<Text, Text>? }
+
+fn Answer.is_overruled(self, field: Str) -> Bool {
+  @own is some(own)
+    and own.get(field) is some(standing)
+    and @fields.get(field) is some(text)
+    and text != standing
+}
+
+// Returns false if no answer has anything new for the lead.
+fn learn_oldest_answer(edit lead: Lead, config: Config, book: Ledger) -> Bool {
+  claim lead.keeps(old lead) and has_true_sources(lead, old lead, config, book)
+
+  answers = answers_for(lead, config, book)
+  known = lead.values.size
+  for answer in answers {
+    invariant lead.keeps(old lead) and has_true_sources(lead, old lead, config, book)
+
+    helper = config.helpers[answer.helper]
+
+    // An overruled value is replaced now, as the rest of this answer may finish the lead.
+    for field in helper.supplies {
+      invariant lead.keeps(old lead) and has_true_sources(lead, old lead, config, book)
+
+      if not answer.is_overruled(field) { continue }
+      standing = standing_answer(answers, field, config)
+      spec earlier = lead
+      lead.fill(field, standing.fields[field], :helper(config.helpers[standing.helper].name))
+      proof learning_is_true(
+        old lead,
+        earlier,
+        lead,
+        standing.helper,
+        standing.fields,
+        config,
+        book,
+      )
+      proof sources_add_up(old lead, earlier, lead, config, book)
+    }
+
+    spec earlier = lead
+    lead.learn(helper, answer.fields)
+    proof learning_is_true(old lead, earlier, lead, answer.helper, answer.fields, config, book)
+    proof sources_add_up(old lead, earlier, lead, config, book)
+    if lead.values.size > known { return true }
+  }
+
+  false
+}
+
+// The answers from the helpers that the lead has a use for, oldest first.
+fn answers_for(lead: Lead, config: Config, book: Ledger) -> List<Answer> {
+  from book
+
+  claim every answer in result {
+    is_answer_for(lead, answer.helper, answer.fields, config, book)
+  }
+
+  var answers = List<Answer>()
+  for at, helper in config.helpers {
+    invariant every answer in answers {
+      is_answer_for(lead, answer.helper, answer.fields, config, book)
+    }
+
+    if not lead.has_use_for(helper) { continue }
+    entries = book.entries_about(lead, helper)
+    own = if entries.size > 1 { own_answer(lead, helper, book) } else { none }
+    for entry in entries {
+      if entry.settled is some(settled) and settled.outcome is :answered(fields) {
+        answers.push(Answer { order: settled.order, helper: at, fields, own })
+      }
+    }
+  }
+
+  answers.sort_by(answer => answer.order)
+  answers
+}
+
+fn own_answer(lead: Lead, helper: Helper, book: Ledger) -> read Map<Text, Text>? {
+  from book
+
+  entry = try book.entries.get(try lead.question_as_written(helper))
+  if entry.settled is some(settled) and settled.outcome is :answered(fields) {
+    fields
+  } else {
+    none
+  }
+}
+
+// The oldest answer whose value for the field can be used.
+fn standing_answer(answers: [Answer], field: Str, config: Config) -> read Answer {
+  from answers
+
+  answers.first_where(answer => {
+    config.helpers[answer.helper].can_supply(field)
+      and answer.fields.has(field)
+      and not answer.is_overruled(field)
+  }) else panic("the answer that overrules another is among them")
+}

@@ -99,46 +99,25 @@ pub fn Lead.fill(edit self, field: Str, text: Str, take source: Source) {
   @values[field] = Value { text, source }
 }
 
-// Takes the missing fields from a helper's answer, if it's listed as supplying them.
-pub fn Lead.learn(edit self, helper: Helper, answer: Map<Text, Text>) {
-  // Each new value is one that this helper gave for that field, and names it as the source.
-  claim every field, value in @values {
-    (old @values).has(field)
-      or (helper.can_supply(field)
-        and answer.get(field) == value.text
-        and value.source == :helper(helper.name))
-  }
-
-  // No value that it could use is left out.
-  claim every field in helper.supplies {
-    if answer.get(field) is some(text) and not unicode.trim(text).is_empty() { @values.has(field) }
-  }
-
-  for field in helper.supplies {
-    if answer.get(field) is some(text) { @fill(field, text, :helper(helper.name)) }
-  }
-}
-
 // Returns none if the lead lacks a field that the helper requires.
 pub fn Lead.question_for(self, helper: Helper) -> Question? {
   claim (result is not none) == helper.requires.all(field => @values.has(field))
   claim if result is some(question) { @is_subject_of(question, helper) and question.is_as_sent() }
 
-  var fields = List<(Text, Text)>()
-  for field in helper.requires {
-    value = try @values.get(field)
-    fields.push((field, sent_value(field, unicode.trim(value.text))))
-  }
-
-  Question { helper: helper.name, fields }
+  @question_with(helper, (field, text) => sent_value(field, text))
 }
 
 // The question that an earlier version would have asked, with any domain as the lead spells it.
 pub fn Lead.question_as_written(self, helper: Helper) -> Question? {
+  @question_with(helper, (_, text) => Text(text))
+}
+
+// `spell` is given each required field, and its value without the space around it.
+inline fn Lead.question_with(self, helper: Helper, spell: fn(Str, Str) -> Text) -> Question? {
   var fields = List<(Text, Text)>()
   for field in helper.requires {
     value = try @values.get(field)
-    fields.push((field, unicode.trim(value.text)))
+    fields.push((field, spell(field, unicode.trim(value.text))))
   }
 
   Question { helper: helper.name, fields }

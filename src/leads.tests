@@ -1,24 +1,4 @@
-import ./samples { helper, lead_with, pairs }
-
-test "an answer fills the gaps, and leaves what the team entered" {
-  var lead = lead_with("size=10")
-  lead.learn(helper("firms", "", "size region", 1), pairs("size=99 region=EU"))
-  expect lead.values["size"] == Value { text: "10", source: :team }
-  expect lead.values["region"] == Value { text: "EU", source: :helper("firms") }
-}
-
-test "the first helper to find a field is its source" {
-  var lead = Lead.new()
-  lead.learn(helper("a", "", "size", 1), pairs("size=1"))
-  lead.learn(helper("b", "", "size", 1), pairs("size=2"))
-  expect lead.values["size"] == Value { text: "1", source: :helper("a") }
-}
-
-test "a field that the helper isn't listed as supplying is ignored" {
-  var lead = Lead.new()
-  lead.learn(helper("a", "", "size", 1), pairs("region=EU"))
-  expect lead.values.is_empty()
-}
+import ./samples { helper, lead_with }
 
 test "a blank is no value" {
   var lead = Lead.new()

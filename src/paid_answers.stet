@@ -1,4 +1,5 @@
 // Fills a lead from the answers that have been paid for, and chooses among those that disagree.
+import unicode
 import ./config { Config, Helper }
 import ./leads { Lead, Question, Value }
 import ./ledger { Ledger }
@@ -27,8 +28,7 @@ spec fn was_looked_up(lead: Lead, field: Text, value: Value, config: Config, boo
 //
 // The oldest answer always goes first. So a later run that reads the same ledger arrives at the
 // same values, even where helpers disagree, and doesn't go on to new questions about different
-// ones. But a helper's value for another spelling of the domain gives way to the one that it gave
-// for the lead's own.
+// ones.
 pub fn catch_up(edit lead: Lead, config: Config, book: Ledger) {
   // A lookup never overwrites a value.
   claim lead.keeps(old lead)
@@ -49,11 +49,26 @@ pub fn catch_up(edit lead: Lead, config: Config, book: Ledger) {
 // domain, `own` is what that helper said about the lead's own.
 data Answer { order: Size, helper: Size, fields: read Map<Text, Text>, own: read Map<Text, Text>? }
 
-fn Answer.is_overruled(self, field: Str) -> Bool {
-  @own is some(own)
-    and own.get(field) is some(standing)
-    and @fields.get(field) is some(text)
-    and text != standing
+// Which value stands for a field: the oldest that its helper is listed as supplying, and didn't
+// contradict in its answer about the lead's own spelling. `answers` is oldest first.
+fn standing_answer(answers: [Answer], field: Str, config: Config) -> read Answer {
+  from answers
+
+  answers.first_where(answer => {
+    text = value_in(answer.fields, field) else return false
+    if answer.own is some(own) and value_in(own, field) is some(owns) and owns != text {
+      return false
+    }
+
+    config.helpers[answer.helper].can_supply(field)
+  }) else panic("an answer has the field, and so does any that contradicts it")
+}
+
+fn value_in(fields: Map<Text, Text>, field: Str) -> Str? {
+  from fields
+
+  text = try fields.get(field)
+  if unicode.trim(text).is_empty() { none } else { text }
 }
 
 // Returns false if no answer has anything new for the lead.
@@ -65,36 +80,48 @@ fn learn_oldest_answer(edit lead: Lead, config: Config, book: Ledger) -> Bool {
   for answer in answers {
     invariant lead.keeps(old lead) and has_true_sources(lead, old lead, config, book)
 
-    helper = config.helpers[answer.helper]
-
-    // An overruled value is replaced now, as the rest of this answer may finish the lead.
-    for field in helper.supplies {
-      invariant lead.keeps(old lead) and has_true_sources(lead, old lead, config, book)
-
-      if not answer.is_overruled(field) { continue }
-      standing = standing_answer(answers, field, config)
-      spec earlier = lead
-      lead.fill(field, standing.fields[field], :helper(config.helpers[standing.helper].name))
-      proof learning_is_true(
-        old lead,
-        earlier,
-        lead,
-        standing.helper,
-        standing.fields,
-        config,
-        book,
-      )
-      proof sources_add_up(old lead, earlier, lead, config, book)
-    }
-
     spec earlier = lead
-    lead.learn(helper, answer.fields)
-    proof learning_is_true(old lead, earlier, lead, answer.helper, answer.fields, config, book)
+    fill_fields_of(edit lead, answer, answers, config)
+    proof learning_is_true(old lead, earlier, lead, answers, config, book)
     proof sources_add_up(old lead, earlier, lead, config, book)
     if lead.values.size > known { return true }
   }
 
   false
+}
+
+// Gives each missing field that this answer has the value that stands for it. Even one that stands
+// in a later answer is taken now, as the rest of this one may finish the lead.
+fn fill_fields_of(edit lead: Lead, answer: Answer, answers: [Answer], config: Config) {
+  claim lead.keeps(old lead) and has_new_values_from(lead, old lead, answers, config)
+
+  // No field that it has a value for is left out.
+  claim every field in config.helpers[answer.helper].supplies {
+    if answer.fields.get(field) is some(text) and not unicode.trim(text).is_empty() {
+      lead.values.has(field)
+    }
+  }
+
+  for field in config.helpers[answer.helper].supplies {
+    invariant lead.keeps(old lead) and has_new_values_from(lead, old lead, answers, config)
+
+    if lead.has(field) or value_in(answer.fields, field) is none { continue }
+    standing = standing_answer(answers, field, config)
+    lead.fill(field, standing.fields[field], :helper(config.helpers[standing.helper].name))
+  }
+}
+
+// Each new value is one that a helper gave for that field and is listed as supplying, and names it
+// as the source.
+spec fn has_new_values_from(lead: Lead, earlier: Lead, answers: [Answer], config: Config) -> Bool {
+  every field, value in lead.values {
+    earlier.values.get(field) == value or any answer in answers {
+      config.helpers.get(answer.helper) is some(helper)
+        and helper.can_supply(field)
+        and answer.fields.get(field) == value.text
+        and value.source == :helper(helper.name)
+    }
+  }
 }
 
 // The answers from the helpers that the lead has a use for, oldest first.
@@ -113,6 +140,8 @@ fn answers_for(lead: Lead, config: Config, book: Ledger) -> List<Answer> {
 
     if not lead.has_use_for(helper) { continue }
     entries = book.entries_about(lead, helper)
+
+    // A lone answer has nothing to contradict, and that's the usual case, so the search is skipped.
     own = if entries.size > 1 { own_answer(lead, helper, book) } else { none }
     for entry in entries {
       if entry.settled is some(settled) and settled.outcome is :answered(fields) {
@@ -134,15 +163,4 @@ fn own_answer(lead: Lead, helper: Helper, book: Ledger) -> read Map<Text, Text>?
   } else {
     none
   }
-}
-
-// The oldest answer whose value for the field can be used.
-fn standing_answer(answers: [Answer], field: Str, config: Config) -> read Answer {
-  from answers
-
-  answers.first_where(answer => {
-    config.helpers[answer.helper].can_supply(field)
-      and answer.fields.has(field)
-      and not answer.is_overruled(field)
-  }) else panic("the answer that overrules another is among them")
 }

@@ -1,5 +1,34 @@
 import ./samples { answer, enter, helper, lead_with, three_helpers }
 
+// The lead after these helpers, which require nothing, have given these answers in turn.
+fn lead_given(entered: Str, given: [(Helper, Str)]) -> Lead {
+  var book = Ledger.new(0), lead = lead_with(entered)
+  for (one, fields) in given { enter(edit book, one.name, "", answer(fields)) }
+  catch_up(edit lead, Config { helpers: given.map(pair => pair.0) }, book)
+  lead
+}
+
+test "an answer fills the gaps, and leaves what the team entered" {
+  lead = lead_given("size=10", [(helper("firms", "", "size region", 1), "size=99 region=EU")])
+  expect lead.values["size"] == Value { text: "10", source: :team }
+  expect lead.values["region"] == Value { text: "EU", source: :helper("firms") }
+}
+
+test "the first helper to find a field is its source" {
+  (a, b) = (helper("a", "", "size", 1), helper("b", "", "size", 1))
+  lead = lead_given("", [(a, "size=1"), (b, "size=2")])
+  expect lead.values["size"] == Value { text: "1", source: :helper("a") }
+}
+
+test "a field that the helper isn't listed as supplying is ignored, and so is a blank" {
+  (a, b) = (helper("a", "", "size", 1), helper("b", "", "size region", 1))
+  expect lead_given("", [(a, "region=EU size=")]).values.is_empty()
+
+  lead = lead_given("", [(a, "region=EU size="), (b, "region=US size=2")])
+  expect lead.values["region"] == Value { text: "US", source: :helper("b") }
+  expect lead.values["size"] == Value { text: "2", source: :helper("b") }
+}
+
 test "where helpers disagree, the answer that came first wins" {
   var book = Ledger.new(0), lead = lead_with("email=a")
   enter(edit book, "dear", "email=a", answer("domain=first"))

@@ -1,5 +1,7 @@
+import ./config { Config }
 import ./ledger { Outcome }
-import ./samples { answer, helper, lead_with, pairs, question }
+import ./paid_answers
+import ./samples { answer, enter, helper, lead_with, question }
 
 // Enters a new question at this price. Without an outcome, it's still out.
 fn pay(edit book: Ledger, to: Str, cents: Cents, outcome: Outcome? = none) {
@@ -40,8 +42,13 @@ test "the file's helpers come first, even if never asked, and then the others by
 test "a helper's cells are the values that came from it, and not those that the team entered" {
   firms = helper("firms", "domain", "size region", 5)
   var leads = [lead_with("domain=x"), lead_with("domain=x size=7"), lead_with("size=1 region=US")]
-  for edit lead in leads { lead.learn(firms, pairs("size=1 region=EU phone=1")) }
-  expect lines([firms], leads, Ledger.new(0))[0].ends_with("cells 3")
+  var book = Ledger.new(0)
+  enter(edit book, "firms", "domain=x", answer("size=1 region=EU phone=1"))
+  for edit lead in leads {
+    paid_answers.catch_up(edit lead, Config { helpers: [firms] }, book)
+  }
+
+  expect lines([firms], leads, book)[0].ends_with("cells 3")
 }
 
 test "a name can't break its line" {

@@ -19,19 +19,15 @@ proof fn learning_is_true(
   asker: Lead,
   earlier: Lead,
   lead: Lead,
-  at: Int,
-  fields: Map<Text, Text>,
+  answers: [Answer],
   config: Config,
   book: Ledger,
 ) {
-  require is_answer_for(asker, at, fields, config, book), lead.keeps(asker)
-  require every field, value in lead.values {
-    earlier.values.get(field) == value
-      or (config.helpers[at].can_supply(field)
-        and fields.get(field) == value.text
-        and value.source == :helper(config.helpers[at].name))
+  require every answer in answers {
+    is_answer_for(asker, answer.helper, answer.fields, config, book)
   }
 
+  require lead.keeps(asker), has_new_values_from(lead, earlier, answers, config)
   claim has_true_sources(lead, earlier, config, book)
 
   prove every field, value in lead.values {

@@ -200,7 +200,7 @@ fn fill_in(options: Options) -> u8 {
   stopped_by = sockets.receive_signals([:int, :term, :hup], signals => {
     received = runner.run(edit work, edit helpers, edit log, signals)
     helpers.shut_down()
-    publish(out, results.of(work, columns, helpers.in_service), work.book)
+    publish(out, results.of(work, columns, helpers.in_service()), work.book)
     if options.report {
       for line in reports.lines(settings.helpers, work.leads, work.book) { Console.print(line) }
     }
@@ -210,7 +210,7 @@ fn fill_in(options: Options) -> u8 {
 
   // Shells expect a program to end by the signal that it received.
   if stopped_by is some(signal) { Signals.exit_with_signal(signal) }
-  if helpers.in_service.has(false) { exit_helper_lost } else { 0 }
+  if helpers.in_service().has(false) { exit_helper_lost } else { 0 }
 }
 
 fn main() -> u8 {

@@ -1,5 +1,5 @@
 // The helpers' processes. Each copy of a helper is a worker, which has one question at a time, so a
-// worker that hangs or dies takes only that question with it.
+// worker that hangs or dies takes only that question with it. standings.stet judges the helpers.
 import children { Children }
 import exec
 import streams { LineReader }
@@ -11,9 +11,7 @@ import ./desk { Order }
 import ./leads { Question }
 import ./ledger { Outcome, Reply }
 import ./protocol
-
-// A helper that's broken would otherwise be paid for a question about every lead.
-const max_failures_in_a_row = 5
+import ./standings { Attempt, Standing }
 
 // Long enough for an interpreter to find that its script is missing. Every run waits this long.
 const start_up_watch = 300ms
@@ -44,8 +42,22 @@ type Worker {
   has_strayed: Bool = false,  // Whether it has printed a line that wasn't a reply.
   was_asked: Bool = false,    // Whether this process has had a question.
   was_late: Bool = false,     // Whether it was stopped for not being ready in time.
-  // Its helper's `answer_counts` when it was last asked, or last began to get ready.
-  answers_before: Size = 0,
+  attempt: Attempt,
+}
+
+// `at` is the helper's position.
+fn Worker.new(at: Size, helper: Helper, standing: Standing) -> Worker {
+  Worker {
+    helper: at,
+    lines: LineReader.new_fail_fast(helper.max_line_bytes),
+    attempt: standing.new_attempt(),
+  }
+}
+
+// A new attempt begins whenever a worker starts, is asked or replies.
+fn Worker.begin(edit self, take state: State, standing: Standing) {
+  @state = state
+  @attempt = standing.new_attempt()
 }
 
 fn Worker.is_starting(self) -> Bool { @state is :unready(_) and not @was_asked }
@@ -57,10 +69,7 @@ fn between_questions(helper: Helper) -> State {
 
 pub type Pool {
   pub readonly helpers: List<Helper>,
-  pub readonly in_service: List<Bool>,
-  failures_in_a_row: List<Size>,
-  answer_counts: List<Size>,
-  waiting: List<Size>,  // How many leads `reserve` has turned away since the last `take_replies`.
+  standings: List<Standing>,  // By the helper's position.
   workers: List<Worker> = [],
   processes: Children<Size>,  // By the worker's position.
   pub readonly last_id: Int,
@@ -120,21 +129,14 @@ pub fn Pool.start(helpers: [Helper], last_id: Int = 0) -> Pool {
 
   var pool = Pool {
     helpers: copy helpers,
-    in_service: List.filled(helpers.size, true),
-    failures_in_a_row: List.filled(helpers.size, 0),
-    answer_counts: List.filled(helpers.size, 0),
-    waiting: List.filled(helpers.size, 0),
+    standings: List.filled(helpers.size, Standing.new()),
     processes: Children<Size>.new(system.no_limit),
     last_id,
   }
 
   for at, helper in helpers {
     for _ in 0..helper.copies {
-      pool.workers.push(Worker {
-        helper: at,
-        lines: LineReader.new_fail_fast(helper.max_line_bytes),
-      })
-
+      pool.workers.push(Worker.new(at, helper, pool.standings[at]))
       pool.start_worker(pool.workers.size - 1)
     }
   }
@@ -189,13 +191,12 @@ fn Pool.start_worker(edit self, at: Size) {
     panic("a worker is only started while it's down")
   }
 
-  @workers[at] = Worker {
-    helper: which,
-    state: between_questions(helper),
-    lines: LineReader.new_fail_fast(helper.max_line_bytes),
-    answers_before: @answer_counts[which],
-  }
+  @workers[at] = Worker.new(which, helper, @standings[which])
+  @workers[at].begin(between_questions(helper), @standings[which])
 }
+
+// Says of each helper whether it can still be asked.
+pub fn Pool.in_service(self) -> List<Bool> { @standings.map(standing => standing.is_in_service) }
 
 // Sets a worker aside for `ask`, restarting one if need be. Returns false if none is ready, and a
 // lead then counts as waiting for the helper until the next `take_replies` is over.
@@ -209,9 +210,9 @@ pub fn Pool.reserve(edit self, helper: Size) -> Bool {
     }
   }
 
-  if not @in_service[helper] { return false }
+  if not @standings[helper].is_in_service { return false }
   at = @find_worker(helper, :idle) else @restart_worker(helper) else {
-    @waiting[helper] += 1
+    @standings[helper].add_waiting_lead()
     return false
   }
 
@@ -224,9 +225,9 @@ pub fn Pool.reserve(edit self, helper: Size) -> Bool {
 fn Pool.restart_worker(edit self, helper: Size) -> Size? {
   at = try @find_worker(helper, :down)
   starting = @workers.count(worker => worker.helper == helper and worker.is_starting())
-  if starting > @waiting[helper] { return none }
+  if starting > @standings[helper].waiting { return none }
   @start_worker(at) catch e {
-    @take_out_of_service(helper, "it can't be restarted: {e.reason}")
+    @standings[helper].take_out_of_service(@helpers[helper], "it can't be restarted: {e.reason}")
     return none
   }
 
@@ -259,9 +260,8 @@ pub fn Pool.ask(edit self, take order: Order) {
   question = order.ticket.question
   @last_id += 1
   time = Countdown.new(@helpers[order.helper].timeout, Clock.monotonic())
-  @workers[at].state = :asking(Asked { id: @last_id, question, time })
+  @workers[at].begin(:asking(Asked { id: @last_id, question, time }), @standings[order.helper])
   @workers[at].was_asked = true
-  @workers[at].answers_before = @answer_counts[order.helper]
 
   // If the worker no longer takes input, its exit or the timeout settles the question.
   _ = @processes.send(at, protocol.question_line(@last_id, question))
@@ -271,12 +271,10 @@ pub fn Pool.ask(edit self, take order: Order) {
 pub fn Pool.is_busy(self) -> Bool {
   @workers.any(worker => match worker.state {
     :asking(_) | :stopping => true
-    :unready(_) => @is_waited_for(worker.helper)
+    :unready(_) => @standings[worker.helper].is_waited_for()
     :down | :idle | :reserved => false
   })
 }
-
-fn Pool.is_waited_for(self, helper: Size) -> Bool { @in_service[helper] and @waiting[helper] > 0 }
 
 // Waits until a worker prints or exits, or its time needs counting. Canceling this loses nothing.
 pub fn Pool.wait(edit self) {
@@ -345,10 +343,7 @@ pub fn Pool.take_replies(edit self) -> List<Reply> {
     }
   }
 
-  // Events that are found together come in no known order, so any answer among them is read first.
-  for helper in 0..@helpers.size { @check_failures(helper) }
-
-  for edit count in @waiting { count = 0 }
+  for at, helper in @helpers { @standings[at].end_round(helper) }
   replace(edit @replies, [])
 }
 
@@ -394,14 +389,13 @@ fn Pool.give_up(edit self, at: Size, outcome: Outcome) {
 }
 
 // Accounts for a worker that has ended, or is about to be stopped. Any question that it has gets
-// this outcome. Without one, it has failed if a lead was waiting and it was late or never of use.
+// this outcome.
 fn Pool.write_off(edit self, at: Size, outcome: Outcome) {
   worker = @workers[at]
-  helper = worker.helper
   match worker.state {
     :asking(_) => @conclude(at, outcome)
     :unready(_) | :idle | :reserved => {
-      if @is_waited_for(helper) and (worker.was_late or not worker.was_asked) { @count_failure(at) }
+      @standings[worker.helper].count_lost_copy(worker.attempt, worker.was_late, worker.was_asked)
     }
     :stopping | :down => {}  // It has been accounted for.
   }
@@ -420,38 +414,8 @@ fn Pool.conclude(edit self, at: Size, outcome: Outcome) {
   @replies.push(Reply { question: asked.question, outcome })
 
   helper = @workers[at].helper
-  @workers[at].state = between_questions(@helpers[helper])
-  if outcome is :answered(_) {
-    @failures_in_a_row[helper] = 0
-    @answer_counts[helper] += 1
-  } else {
-    @count_failure(at)
-  }
-
-  @workers[at].answers_before = @answer_counts[helper]
-}
-
-// A worker's failure says nothing of its helper if another worker answered in the meantime.
-fn Pool.count_failure(edit self, at: Size) {
-  helper = @workers[at].helper
-  if @answer_counts[helper] == @workers[at].answers_before { @failures_in_a_row[helper] += 1 }
-}
-
-fn Pool.check_failures(edit self, helper: Size) {
-  if @failures_in_a_row[helper] < max_failures_in_a_row { return }
-  reason: LogLine = if @helpers[helper].says_ready {
-    "{max_failures_in_a_row} times in a row, a copy didn't get ready or didn't answer"
-  } else {
-    "{max_failures_in_a_row} questions in a row got no answer"
-  }
-
-  @take_out_of_service(helper, reason)
-}
-
-fn Pool.take_out_of_service(edit self, helper: Size, reason: LogLine) {
-  if not @in_service[helper] { return }
-  @in_service[helper] = false
-  Log.line("leads: {@helpers[helper].name} is out of service for this run: {reason}")
+  @standings[helper].count_question(@workers[at].attempt, outcome)
+  @workers[at].begin(between_questions(@helpers[helper]), @standings[helper])
 }
 
 // Closes the workers' input, which asks them to exit, and stops those that don't. One that's still

@@ -25,6 +25,8 @@ fn Pool.send(edit self, domain: Str) {
   @ask(order_about(domain))
 }
 
+fn Pool.failures_in_a_row(self) -> List<Size> { @standings.map(one => one.failures_in_a_row) }
+
 fn Pool.outcomes(edit self) -> List<Outcome> {
   var found = List<Outcome>()
   while @is_busy() {
@@ -137,7 +139,7 @@ test "a helper is taken out of service after five failures in a row" {
     expect pool.outcomes() == [Outcome.helper_ended]
   }
 
-  expect pool.in_service == [false] and not pool.reserve(0)
+  expect pool.in_service() == [false] and not pool.reserve(0)
 }
 
 test "a miss is an answer, and starts the count of failures again" {
@@ -150,12 +152,12 @@ test "a miss is an answer, and starts the count of failures again" {
       })
     }
 
-    expect pool.in_service == [true]
+    expect pool.in_service() == [true]
     pool.send("{id}")
     expect pool.outcomes() == [if id == 4 { answer("") } else { Outcome.helper_ended }]
   }
 
-  expect pool.in_service == [false]
+  expect pool.in_service() == [false]
 }
 
 test "a helper that can't be restarted is taken out of service before it's paid" {
@@ -163,7 +165,7 @@ test "a helper that can't be restarted is taken out of service before it's paid"
   pool.send("a")
   _ = pool.outcomes()
   Exec.scripts.clear()
-  expect not pool.reserve(0) and pool.in_service == [false]
+  expect not pool.reserve(0) and pool.in_service() == [false]
 }
 
 fn refused_helper(helpers: [Helper]) -> Text? {
@@ -206,7 +208,7 @@ fn announcing_pool(steps: List<ScriptStep>, copies: Int = 1, timeout: Duration =
 // Waits as a lead does, and then asks. Returns false if the helper goes out of service first.
 fn Pool.send_when_ready(edit self, domain: Str) -> Bool {
   while not @reserve(0) {
-    if not @in_service[0] { return false }
+    if not @in_service()[0] { return false }
     expect @is_busy()
     @wait()
     expect @take_replies().is_empty()
@@ -279,7 +281,7 @@ test "after a reply, a copy that's late has failed, and one that ends hasn't" {
     :sleep(lingering),
   ])
   expect pool.send_when_ready("a") and pool.outcomes() == [answer("size=10")]
-  expect pool.send_when_ready("b") and pool.failures_in_a_row == [failures]
+  expect pool.send_when_ready("b") and pool.failures_in_a_row() == [failures]
 }
 
 test "unanswered questions and unready copies add up, and being ready doesn't start the count again" {
@@ -289,7 +291,7 @@ test "unanswered questions and unready copies add up, and being ready doesn't st
     expect pool.send_when_ready(domain) and pool.outcomes() == [Outcome.helper_ended]
   }
 
-  expect pool.in_service == [false]
+  expect pool.in_service() == [false]
 }
 
 test "while no lead waits, a copy that's late or ends is no failure, and isn't restarted" {
@@ -297,7 +299,7 @@ test "while no lead waits, a copy that's late or ends is no failure, and isn't r
   expect not pool.is_busy()
   expect pool.work_for(31s).is_empty()
   expect pool.workers.all(worker => worker.state is :down)
-  expect pool.failures_in_a_row == [0] and Exec.calls.size == 6
+  expect pool.failures_in_a_row() == [0] and Exec.calls.size == 6
 }
 
 test "only as many copies are restarted as there are leads waiting" {
@@ -384,13 +386,13 @@ test "however questions overlap, a failure counts just if no other copy answered
   began = Clock.monotonic()
   for at, span in spans {
     _ = pool.work_for(span.sent - (Clock.monotonic() - began))
-    if pool.in_service[0] { pool.send("{at}") }
+    if pool.in_service()[0] { pool.send("{at}") }
   }
 
   _ = pool.outcomes()
   expected = failures_after(spans)
-  expect pool.in_service == [expected is not none]
-  if expected is some(count) { expect pool.failures_in_a_row == [count] }
+  expect pool.in_service() == [expected is not none]
+  if expected is some(count) { expect pool.failures_in_a_row() == [count] }
 }
 
 test "a copy that doesn't get ready has only failed if no other copy answered in the meantime" {
@@ -410,7 +412,7 @@ test "a copy that doesn't get ready has only failed if no other copy answered in
     _ = pool.take_replies()
   }
 
-  expect pool.failures_in_a_row == [failures]
+  expect pool.failures_in_a_row() == [failures]
 
   // The answer came before these copies were started, so it doesn't keep the helper in service.
   expect not pool.send_when_ready("b")
@@ -428,7 +430,9 @@ test "an answer excuses the failures that follow it, in whatever order a paused 
   for at in 0..6 { pool.send("{at}") }
   _ = pool.work_for(100ms)
   _ = tasks.sleep(5s)
-  expect pool.outcomes().size == 6 and pool.in_service == [true] and pool.failures_in_a_row == [0]
+  expect pool.outcomes().size == 6
+    and pool.in_service() == [true]
+    and pool.failures_in_a_row() == [0]
 }
 
 test "an answer excuses no failure of another helper" {
@@ -442,5 +446,5 @@ test "an answer excuses no failure of another helper" {
   expect pool.reserve(1)
   pool.ask(Order { helper: 1, ticket })
   expect pool.outcomes() == [answer("size=10"), Outcome.timed_out]
-  expect pool.failures_in_a_row == [1, 0]
+  expect pool.failures_in_a_row() == [1, 0]
 }

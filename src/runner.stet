@@ -55,7 +55,7 @@ pub fn run(
     invariant Journal.record.calls.size == collect.calls.size
     invariant work.book.follows((old work).book)
 
-    in_service = copy helpers.in_service
+    in_service = helpers.in_service()
     orders = work.dispatch(in_service, helper => helpers.reserve(helper))
     record_and_send(edit helpers, edit log, replies, orders)
     if work.is_done() { return none }

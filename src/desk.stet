@@ -180,6 +180,8 @@ pub fn Desk.settle(edit self, question: Question, outcome: Outcome) {
     and settled.outcome.is_entered_for(outcome)
 
   if not @book.settle(question, outcome) { panic("a question that was sent has one outcome") }
+
+  // The planner needs the answer's fields, which the ledger has just matched.
   entered = @book.entries[question].settled else panic("it has just been settled")
   @planner.note(question, entered.outcome)
 }

@@ -1,7 +1,7 @@
 // How each helper has done in this folder, as it bears on one lead.
 import ./config { Config, Helper }
 import ./leads { Lead, Question }
-import ./ledger { Ledger, Outcome }
+import ./ledger { Ledger, MatchedOutcome }
 
 // A try is a question that has ended. A hit is one whose answer has a field that's useful to the
 // lead.
@@ -46,7 +46,7 @@ pub fn Histories.new(config: Config, book: Ledger) -> Histories {
 }
 
 // Counts a question that has just ended. An interruption is no fault of its helper's.
-pub fn Histories.add(edit self, question: Question, outcome: Outcome) {
+pub fn Histories.add(edit self, question: Question, outcome: MatchedOutcome) {
   if outcome is :interrupted { return }
   if edit @by_helper.get(question.helper) is some(history) { history.add(outcome) }
 }
@@ -55,8 +55,8 @@ pub fn Histories.score(edit self, helper: Helper, lead: Lead) -> Score {
   @by_helper[helper.name].score(lead)
 }
 
-fn History.add(edit self, outcome: Outcome) {
-  if outcome is :answered(answer) {
+fn History.add(edit self, outcome: MatchedOutcome) {
+  if outcome is :matched(answer) {
     for at, field in @fields {
       if answer.has(field) { @last_block.found[at] |= u64(1) << (@tries % block_size) }
     }

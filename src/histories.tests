@@ -1,4 +1,5 @@
 import random
+import ./ledger { Outcome }
 import ./samples { answer, enter, helper, lead_with, question, score_in, some_pairs }
 
 // Nothing needs a phone number, and only geo needs a domain.
@@ -61,7 +62,7 @@ test "a score is what the ledger shows, across many blocks and for any lead" (se
     }
 
     enter(edit book, to, "email={at}", outcome)
-    histories.add(question(to, "email={at}"), outcome)
+    histories.add(question(to, "email={at}"), outcome.matched_to_fields())
     if rng.below(100) == 0 { histories = Histories.new(config, book) }
     if rng.below(8) == 0 {
       one = config.helpers[rng.below(2)]

@@ -14,7 +14,7 @@ import json { Json }
 import ./config { Cents }
 import ./desk { Order }
 import ./leads { Question }
-import ./ledger { Ledger, Outcome, Reply }
+import ./ledger { Ledger, MatchedOutcome, Outcome, Reply }
 
 part proofs/journal
 
@@ -113,7 +113,7 @@ pub fn open(path: Path, mark_path: Path, budget: Cents) -> (Journal, Ledger) {
   // Every answer in the ledger is in the file, under the same question.
   claim if succeeds {
     every question, entry in result.1.entries {
-      if entry.settled is some(settled) and settled.outcome is :answered(_) {
+      if entry.settled is some(settled) and settled.outcome is :matched(_) {
         any given: Outcome {
           has_outcome(result.0.contents(), question, given)
             and settled.outcome.is_entered_for(given)
@@ -381,13 +381,13 @@ spec fn has_replies(book: Ledger, replies: [Reply]) -> Bool {
 
 spec fn has_only_answers_from(book: Ledger, batches: [Batch]) -> Bool {
   every question, entry in book.entries {
-    if entry.settled is some(settled) and settled.outcome is :answered(_) {
+    if entry.settled is some(settled) and settled.outcome is :matched(_) {
       any batch in batches { batch.has_reply(question, settled.outcome) }
     }
   }
 }
 
-spec fn Batch.has_reply(self, question: Question, outcome: Outcome) -> Bool {
+spec fn Batch.has_reply(self, question: Question, outcome: MatchedOutcome) -> Bool {
   any reply in @settled {
     reply.question == question and outcome.is_entered_for(reply.outcome)
   }

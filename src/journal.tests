@@ -1,6 +1,5 @@
 import system { Disks, FakeDisk, FakeLog }
-import ./ledger { Outcome }
-import ./samples { about, answer }
+import ./samples { about, answer, pairs }
 
 with Fs, Disk, Disks, FileInfo, FileControl = FakeDisk.new(), Log = FakeLog.new()
 
@@ -21,8 +20,8 @@ test "the next run knows the answers, and still counts the question that got non
   ask(["a", "b"])
   book = reopened()
   expect book.spent == 10
-  expect book.entries[about("a")].settled?.outcome == answer("size=1")
-  expect book.entries[about("b")].settled?.outcome == Outcome.interrupted
+  expect book.entries[about("a")].settled?.outcome == :matched(pairs("size=1"))
+  expect book.entries[about("b")].settled?.outcome == :interrupted
 }
 
 // Folders in use have lines like these, so a change to the format mustn't lose them.
@@ -37,7 +36,7 @@ test "a journal that an earlier version wrote is read, and a line is still writt
   ask(["a", "b"])
   expect Fs.files["journal"].utf8_lossy() == saved
   Fs.files["journal"] = copy saved.bytes
-  expect reopened().entries[about("a")].settled?.outcome == answer("size=1")
+  expect reopened().entries[about("a")].settled?.outcome == :matched(pairs("size=1"))
 }
 
 test "a budget below what has been spent is refused" {

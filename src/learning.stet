@@ -2,7 +2,7 @@
 import ./config { Cents, Config }
 import ./histories { Histories, Score }
 import ./leads { Lead, Question }
-import ./ledger { Ledger, Outcome }
+import ./ledger { Ledger, MatchedOutcome }
 import ./routes { Offer, Route, Situation, Weight }
 
 // A search is soon out of date, so old ones aren't worth their memory.
@@ -20,7 +20,7 @@ pub fn Learner.new(config: Config, book: Ledger) -> Learner {
   Learner { histories: Histories.new(config, book) }
 }
 
-pub fn Learner.add(edit self, question: Question, outcome: Outcome) {
+pub fn Learner.add(edit self, question: Question, outcome: MatchedOutcome) {
   @histories.add(question, outcome)
 }
 

@@ -4,40 +4,62 @@ import ./answers
 import ./config { Cents, Helper }
 import ./leads { Lead, Question }
 
+// What came of a question, as a helper's reply and the journal have it.
 pub type Outcome =
-  | answered(Map<Text, Text>)  // All that the helper gave, whether or not it's in `supplies`.
+  | answered(Map<Text, Text>)  // All that the helper gave, by the names that it wrote.
   | timed_out
   | helper_ended
   | bad_answer
   | interrupted
 
-pub spec fn Outcome.gives(self, field: Str, text: Str) -> Bool {
-  self is :answered(fields) and fields.get(field) == text
-}
+// The same, as the ledger has it. Only this kind can be searched for a field.
+pub type MatchedOutcome =
+  | matched(Map<Text, Text>)  // All that the helper gave, by field, even if it's not in `supplies`.
+  | timed_out
+  | helper_ended
+  | bad_answer
+  | interrupted
 
-// It's the outcome that was given, with an answer's names matched to fields.
-pub spec fn Outcome.is_entered_for(self, given: Outcome) -> Bool {
-  opaque
-  if given is :answered(named) {
-    self is :answered(fields) and answers.is_matched_form_of(fields, named)
-  } else {
-    self == given
+pub fn Outcome.matched_to_fields(self) -> MatchedOutcome {
+  claim result.is_entered_for(self)
+
+  match self {
+    :answered(given) => :matched(answers.by_field(given))
+    :timed_out => :timed_out
+    :helper_ended => :helper_ended
+    :bad_answer => :bad_answer
+    :interrupted => :interrupted
   }
 }
 
-pub proof fn equal_outcomes_enter_alike(entered: Outcome, one: Outcome, other: Outcome) {
+pub spec fn MatchedOutcome.gives(self, field: Str, text: Str) -> Bool {
+  self is :matched(fields) and fields.get(field) == text
+}
+
+// It's the outcome that was given, with an answer's names matched to fields.
+pub spec fn MatchedOutcome.is_entered_for(self, given: Outcome) -> Bool {
+  opaque
+  match given {
+    :answered(named) => self is :matched(fields) and answers.is_matched_form_of(fields, named)
+    :timed_out => self is :timed_out
+    :helper_ended => self is :helper_ended
+    :bad_answer => self is :bad_answer
+    :interrupted => self is :interrupted
+  }
+}
+
+pub proof fn equal_outcomes_enter_alike(entered: MatchedOutcome, one: Outcome, other: Outcome) {
   about entered.is_entered_for(one), entered.is_entered_for(other)
 
   claim if one == other and entered.is_entered_for(one) { entered.is_entered_for(other) }
 }
 
-// An answer has its names as the helper wrote them, here and in the journal.
 pub data Reply { question: Question, outcome: Outcome }
 
 pub Reply is Json
 
-// `order` counts the questions that were settled before this one. An answer's names are fields.
-pub data Settled { order: Size, outcome: Outcome }
+// `order` counts the questions that were settled before this one.
+pub data Settled { order: Size, outcome: MatchedOutcome }
 
 // `settled` is none while the answer is awaited.
 pub data Entry { cents: Cents, settled: Settled? = none }
@@ -187,13 +209,7 @@ pub fn Ledger.settle(edit self, question: Question, outcome: Outcome) -> Bool {
 
   entry = @entries.get(question) else return false
   if entry.settled is not none { return false }
-  entered: Outcome = if outcome is :answered(given) {
-    :answered(answers.by_field(given))
-  } else {
-    outcome
-  }
-
-  settled = Settled { order: @settled_count, outcome: entered }
+  settled = Settled { order: @settled_count, outcome: outcome.matched_to_fields() }
   @entries[question] = Entry { cents: entry.cents, settled }
   @settled_count += 1
   true

@@ -144,7 +144,7 @@ fn answers_for(lead: Lead, config: Config, book: Ledger) -> List<Answer> {
     // A lone answer has nothing to contradict, and that's the usual case, so the search is skipped.
     own = if entries.size > 1 { own_answer(lead, helper, book) } else { none }
     for entry in entries {
-      if entry.settled is some(settled) and settled.outcome is :answered(fields) {
+      if entry.settled is some(settled) and settled.outcome is :matched(fields) {
         answers.push(Answer { order: settled.order, helper: at, fields, own })
       }
     }
@@ -158,9 +158,5 @@ fn own_answer(lead: Lead, helper: Helper, book: Ledger) -> read Map<Text, Text>?
   from book
 
   entry = try book.entries.get(try lead.question_as_written(helper))
-  if entry.settled is some(settled) and settled.outcome is :answered(fields) {
-    fields
-  } else {
-    none
-  }
+  if entry.settled is some(settled) and settled.outcome is :matched(fields) { fields } else { none }
 }

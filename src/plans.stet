@@ -2,7 +2,7 @@
 import ./config { Config }
 import ./leads { Lead, Question }
 import ./learning { Learner }
-import ./ledger { Entry, Ledger, Outcome }
+import ./ledger { Entry, Ledger, MatchedOutcome }
 import ./routes { Offer, Route }
 
 // `cents` is what the rest of the lead's route would cost.
@@ -25,7 +25,7 @@ pub fn Planner.new(config: Config, take learner: Learner? = none) -> Planner {
 }
 
 // Call this for each question that ends.
-pub fn Planner.note(edit self, question: Question, outcome: Outcome) {
+pub fn Planner.note(edit self, question: Question, outcome: MatchedOutcome) {
   claim identical(@config, old @config)
 
   if edit @learner is some(learner) { learner.add(question, outcome) }

@@ -1,4 +1,5 @@
 import random
+import ./ledger { Outcome }
 import ./paid_answers
 import ./samples { answer, enter, helper, lead_with, question, score_in, some_pairs, three_helpers }
 
@@ -160,7 +161,7 @@ test "a learning planner does as the rules say, while questions come and go" (se
       (asked, given) = (awaited.remove(rng.below(3)), rng.below(4))
       outcome = answer(some_pairs(edit rng, given, values: 40))
       expect book.settle(asked, outcome)
-      planner.note(asked, outcome)
+      planner.note(asked, outcome.matched_to_fields())
     }
   }
 }

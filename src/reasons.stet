@@ -1,7 +1,7 @@
 // Says why a lead is unfinished, so that the team knows what would help.
 import ./config { Config, Helper }
 import ./leads { Lead }
-import ./ledger { Ledger, Outcome }
+import ./ledger { Ledger, MatchedOutcome }
 import ./plans { Planner }
 import ./routes
 
@@ -59,17 +59,17 @@ fn why_no_route(lead: Lead, config: Config, book: Ledger, in_service: [Bool]) ->
 }
 
 // If several spellings of the lead's domain were asked about, this is the one that went best.
-fn outcome_for(lead: Lead, helper: Helper, book: Ledger) -> Outcome? {
+fn outcome_for(lead: Lead, helper: Helper, book: Ledger) -> MatchedOutcome? {
   outcomes = book.entries_about(lead, helper).filter_map(entry => entry.settled?.outcome)
-  outcomes.first_where(outcome => outcome is :answered(fields) and helper.finds_any_in(fields))
-    else outcomes.first_where(outcome => outcome is :answered(_))
+  outcomes.first_where(outcome => outcome is :matched(fields) and helper.finds_any_in(fields))
+    else outcomes.first_where(outcome => outcome is :matched(_))
     else outcomes.first()
 }
 
-fn describe(outcome: Outcome, helper: Helper, field: Str) -> Text {
+fn describe(outcome: MatchedOutcome, helper: Helper, field: Str) -> Text {
   match outcome {
-    :answered(fields) if helper.finds_any_in(fields) => "found no {field}"
-    :answered(_) => "found nothing"
+    :matched(fields) if helper.finds_any_in(fields) => "found no {field}"
+    :matched(_) => "found nothing"
     :timed_out => "didn't answer in time"
     :helper_ended => "quit without answering"
     :bad_answer => "gave an unusable answer"

@@ -46,7 +46,7 @@ fn accounts_of(helpers: [Helper], leads: [Lead], book: Ledger) -> Map<Text, Acco
     account.asked += 1
     account.spent += entry.cents
     if entry.settled is some(settled)
-        and settled.outcome is :answered(answer)
+        and settled.outcome is :matched(answer)
         and helpers.first_where(one => one.name == question.helper) is some(helper) {
       if helper.finds_any_in(answer) { account.found += 1 } else { account.missed += 1 }
     }

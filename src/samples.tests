@@ -93,7 +93,7 @@ pub fn score_in(book: Ledger, config: Config, one: Helper, lead: Lead) -> Score 
     settled = entry.settled else continue
     if asked.helper != one.name or settled.outcome is :interrupted { continue }
     tries += 1
-    if settled.outcome is :answered(given) and useful.any(field => given.has(field)) { hits += 1 }
+    if settled.outcome is :matched(given) and useful.any(field => given.has(field)) { hits += 1 }
   }
 
   Score { tries, hits }

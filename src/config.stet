@@ -5,7 +5,7 @@ import unicode
 
 pub type Cents = Int where it >= 0, "can't be negative"
 
-// Headings are matched by `field_name`, so a name in any other form could never match one.
+// Headings and answers are matched by `field_name`, so a field in any other form could match none.
 pub type Field = Text
   where not it.is_empty() and it == field_name(it), "must be in lower case, with no space around it"
 
@@ -53,8 +53,8 @@ pub fn Config.needs(self, field: Str) -> Bool {
     or @helpers.any(helper => helper.requires.any(name => name == field))
 }
 
-// The field that a column with this heading holds.
-pub fn field_name(heading: Str) -> Text { unicode.lower(unicode.trim(heading)) }
+// The field that's meant by a column's heading, or by a name in a helper's answer.
+pub fn field_name(written: Str) -> Text { unicode.lower(unicode.trim(written)) }
 
 // An unknown key is refused, so that a misspelled one doesn't silently take a default.
 pub fn parse(source: [u8]) -> Config {

@@ -35,7 +35,7 @@ claim never uses files except [
   io.make_folders,
   journal.open,
   Journal.record,
-  publish,
+  save_results,
   exec.start,  // A helper has the user's rights, so nothing is claimed about what it does.
 ]
 
@@ -121,7 +121,7 @@ fn open_journal(out: Path, budget: Cents) -> (Journal, Ledger) {
   }
 }
 
-fn publish(out: Path, found: Results, book: Ledger) {
+fn save_results(out: Path, found: Results) {
   claim never uses files except [io.save]
 
   // Each file ends up with its own text.
@@ -144,9 +144,16 @@ fn publish(out: Path, found: Results, book: Ledger) {
   io.save(unfinished_file(out), incomplete_notice)
   io.save(finished_file(out), found.finished)
   io.save(unfinished_file(out), found.unfinished)
+}
+
+fn print_summary(found: Results, book: Ledger) {
   questions = book.entries.size.with_noun("question", "questions")
   Console.print("{found.finished_count} finished, {found.unfinished_count} unfinished")
   Console.print("{book.spent}c of {book.budget}c spent on {questions}")
+}
+
+fn print_report(settings: Config, work: Desk) {
+  for line in reports.lines(settings.helpers, work.leads, work.book) { Console.print(line) }
 }
 
 fn fill_in(options: Options) -> u8 {
@@ -173,12 +180,14 @@ fn fill_in(options: Options) -> u8 {
       and identical(work.planner.config, given)
   }
 
-  claim before publish(_, found, _) { last results.of returned made and found == made }
-  claim if succeeds { publish returned _ }
+  // Those results are saved, and then summed up.
+  claim before save_results(_, found) { last results.of returned made and found == made }
+  claim before print_summary(found, _) { last save_results(_, saved) returned _ and found == saved }
+  claim if succeeds { save_results returned _ and print_summary returned _ }
 
   // The report is about the same ledger as the summary, and the same leads as the results.
   claim before reports.lines(_, reported, accounted) {
-    last publish(_, _, summarized) returned _
+    last print_summary(_, summarized) returned _
       and identical(accounted, summarized)
       and last results.of(shown, _, _) returned _
       and identical(reported, shown.leads)
@@ -200,11 +209,10 @@ fn fill_in(options: Options) -> u8 {
   stopped_by = sockets.receive_signals([:int, :term, :hup], signals => {
     received = runner.run(edit work, edit helpers, edit log, signals)
     helpers.shut_down()
-    publish(out, results.of(work, columns, helpers.in_service()), work.book)
-    if options.report {
-      for line in reports.lines(settings.helpers, work.leads, work.book) { Console.print(line) }
-    }
-
+    found = results.of(work, columns, helpers.in_service())
+    save_results(out, found)
+    print_summary(found, work.book)
+    if options.report { print_report(settings, work) }
     received
   })
 

@@ -63,6 +63,8 @@ pub fn read_reply(line: [u8], id: Int) -> Outcome? {
   :answered(values_of(members.list()))
 }
 
+// Without `keep_deeper_raw`, one value that's nested over 100 deep would get the whole paid reply
+// ignored. Nested values are never used, so they needn't be read.
 const reply_options = json.Options { allow_duplicates: true, keep_deeper_raw: true }
 
 // A reply is JSON, except that it may repeat a name, or have a NaN or an Infinity.

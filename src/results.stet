@@ -12,7 +12,7 @@ pub data Results { finished: Text, unfinished: Text, finished_count: Size, unfin
 pub fn of(work: Desk, columns: [Column], in_service: [Bool]) -> Results {
   proved require not columns.is_empty()
   claim result.finished_count + result.unfinished_count == work.leads.size
-  claim result.is_report_on(work.leads, work.planner.config, columns)
+  claim result.accounts_for(work.leads, work.planner.config, columns)
 
   fields = columns.filter_map(column => column.field)
   headings =
@@ -52,7 +52,7 @@ pub fn of(work: Desk, columns: [Column], in_service: [Bool]) -> Results {
 }
 
 // Read as CSV, one file has the leads that have every wanted field, and the other has the rest.
-pub spec fn Results.is_report_on(self, leads: [Lead], settings: Config, columns: [Column]) -> Bool {
+pub spec fn Results.accounts_for(self, leads: [Lead], settings: Config, columns: [Column]) -> Bool {
   complete = leads.filter(lead => is_complete(lead, settings))
   others = leads.filter(lead => not is_complete(lead, settings))
   tables.is_csv(@finished)

@@ -42,22 +42,18 @@ type Worker {
   has_strayed: Bool = false,  // Whether it has printed a line that wasn't a reply.
   was_asked: Bool = false,    // Whether this process has had a question.
   was_late: Bool = false,     // Whether it was stopped for not being ready in time.
-  attempt: Attempt,
+  attempt: Attempt = Attempt.new(),
 }
 
 // `at` is the helper's position.
-fn Worker.new(at: Size, helper: Helper, standing: Standing) -> Worker {
-  Worker {
-    helper: at,
-    lines: LineReader.new_fail_fast(helper.max_line_bytes),
-    attempt: standing.new_attempt(),
-  }
+fn Worker.new(at: Size, helper: Helper) -> Worker {
+  Worker { helper: at, lines: LineReader.new_fail_fast(helper.max_line_bytes) }
 }
 
 // A new attempt begins whenever a worker starts, is asked or replies.
 fn Worker.begin(edit self, take state: State, standing: Standing) {
   @state = state
-  @attempt = standing.new_attempt()
+  @attempt = standing.begin_attempt()
 }
 
 fn Worker.is_starting(self) -> Bool { @state is :unready(_) and not @was_asked }
@@ -136,7 +132,7 @@ pub fn Pool.start(helpers: [Helper], last_id: Int = 0) -> Pool {
 
   for at, helper in helpers {
     for _ in 0..helper.copies {
-      pool.workers.push(Worker.new(at, helper, pool.standings[at]))
+      pool.workers.push(Worker.new(at, helper))
       pool.start_worker(pool.workers.size - 1)
     }
   }
@@ -191,7 +187,7 @@ fn Pool.start_worker(edit self, at: Size) {
     panic("a worker is only started while it's down")
   }
 
-  @workers[at] = Worker.new(which, helper, @standings[which])
+  @workers[at] = Worker.new(which, helper)
   @workers[at].begin(between_questions(helper), @standings[which])
 }
 

@@ -18,9 +18,11 @@ pub type Standing {
 // One copy's try at getting ready, or at answering a question.
 pub type Attempt { answers_before: Size = 0 }
 
+pub fn Attempt.new() -> Attempt { Attempt {} }
+
 pub fn Standing.new() -> Standing { Standing {} }
 
-pub fn Standing.new_attempt(self) -> Attempt { Attempt { answers_before: @answers } }
+pub fn Standing.begin_attempt(self) -> Attempt { Attempt { answers_before: @answers } }
 
 pub fn Standing.add_waiting_lead(edit self) { @waiting += 1 }
 

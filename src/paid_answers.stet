@@ -49,19 +49,30 @@ pub fn catch_up(edit lead: Lead, config: Config, book: Ledger) {
 // domain, `own` is what that helper said about the lead's own.
 data Answer { order: Size, helper: Size, fields: read Map<Text, Text>, own: read Map<Text, Text>? }
 
-// Which value stands for a field: the oldest that its helper is listed as supplying, and didn't
-// contradict in its answer about the lead's own spelling. `answers` is oldest first.
-fn standing_answer(answers: [Answer], field: Str, config: Config) -> read Answer {
-  from answers
+// What the helper at this position gave for a field.
+data Given { helper: Size, text: Str }
 
-  answers.first_where(answer => {
-    text = value_in(answer.fields, field) else return false
-    if answer.own is some(own) and value_in(own, field) is some(owns) and owns != text {
-      return false
+// Which value stands for a field: the oldest that its helper didn't contradict for the lead's own
+// spelling. That's nearly always the one in `oldest`, so `answers` is seldom searched. Returns none
+// if `oldest` doesn't have the field.
+fn choose_value(oldest: Answer, answers: [Answer], field: Str, config: Config) -> Given? {
+  from oldest, answers
+
+  first = try oldest.fields.get(field)
+  if oldest.agrees_with_own(field, first) { return Given { helper: oldest.helper, text: first } }
+  for answer in answers {
+    text = value_in(answer.fields, field) else continue
+    if answer.agrees_with_own(field, text) and config.helpers[answer.helper].can_supply(field) {
+      return Given { helper: answer.helper, text }
     }
+  }
 
-    config.helpers[answer.helper].can_supply(field)
-  }) else panic("an answer has the field, and so does any that contradicts it")
+  panic("the answer that contradicts another is among them")
+}
+
+fn Answer.agrees_with_own(self, field: Str, text: Str) -> Bool {
+  own = @own else return true
+  (value_in(own, field) else text) == text
 }
 
 fn value_in(fields: Map<Text, Text>, field: Str) -> Str? {
@@ -77,11 +88,11 @@ fn learn_oldest_answer(edit lead: Lead, config: Config, book: Ledger) -> Bool {
 
   answers = answers_for(lead, config, book)
   known = lead.values.size
-  for answer in answers {
+  for at in 0..answers.size {
     invariant lead.keeps(old lead) and has_true_sources(lead, old lead, config, book)
 
     spec earlier = lead
-    fill_fields_of(edit lead, answer, answers, config)
+    fill_fields_of(edit lead, at, answers, config)
     proof learning_is_true(old lead, earlier, lead, answers, config, book)
     proof sources_add_up(old lead, earlier, lead, config, book)
     if lead.values.size > known { return true }
@@ -90,24 +101,23 @@ fn learn_oldest_answer(edit lead: Lead, config: Config, book: Ledger) -> Bool {
   false
 }
 
-// Gives each missing field that this answer has the value that stands for it. Even one that stands
-// in a later answer is taken now, as the rest of this one may finish the lead.
-fn fill_fields_of(edit lead: Lead, answer: Answer, answers: [Answer], config: Config) {
+// Fills each missing field that the answer at this position has. Even a value that stands in a
+// later answer is taken now, as the rest of this one may finish the lead.
+fn fill_fields_of(edit lead: Lead, at: Size, answers: [Answer], config: Config) {
   claim lead.keeps(old lead) and has_new_values_from(lead, old lead, answers, config)
 
   // No field that it has a value for is left out.
-  claim every field in config.helpers[answer.helper].supplies {
-    if answer.fields.get(field) is some(text) and not unicode.trim(text).is_empty() {
+  claim every field in config.helpers[answers[at].helper].supplies {
+    if answers[at].fields.get(field) is some(text) and not unicode.trim(text).is_empty() {
       lead.values.has(field)
     }
   }
 
-  for field in config.helpers[answer.helper].supplies {
+  for field in config.helpers[answers[at].helper].supplies {
     invariant lead.keeps(old lead) and has_new_values_from(lead, old lead, answers, config)
 
-    if lead.has(field) or value_in(answer.fields, field) is none { continue }
-    standing = standing_answer(answers, field, config)
-    lead.fill(field, standing.fields[field], :helper(config.helpers[standing.helper].name))
+    given = choose_value(answers[at], answers, field, config) else continue
+    lead.fill(field, given.text, :helper(config.helpers[given.helper].name))
   }
 }
 

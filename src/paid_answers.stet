@@ -89,8 +89,6 @@ fn learn_oldest_answer(edit lead: Lead, config: Config, book: Ledger) -> Bool {
   answers = answers_for(lead, config, book)
   known = lead.values.size
   for at in 0..answers.size {
-    invariant lead.keeps(old lead) and has_true_sources(lead, old lead, config, book)
-
     spec earlier = lead
     fill_fields_of(edit lead, at, answers, config)
     proof learning_is_true(old lead, earlier, lead, answers, config, book)

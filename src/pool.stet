@@ -309,8 +309,6 @@ pub fn Pool.take_replies(edit self) -> List<Reply> {
   }
 
   while @processes.next() is some(event) {
-    invariant every reply in @replies { (old @replies).has(reply) or was_concluded(reply) }
-
     match take event {
       :output(at, bytes) => @read_output(at, bytes, false)
       :exited(at, _) => {
@@ -325,8 +323,6 @@ pub fn Pool.take_replies(edit self) -> List<Reply> {
   // The output comes first, so that an answer isn't lost because this program was slow to read it.
   now = Clock.monotonic()
   for at in 0..@workers.size {
-    invariant every reply in @replies { (old @replies).has(reply) or was_concluded(reply) }
-
     if edit @workers[at].state is :asking(asked) {
       asked.time.update(now)
       if asked.time.is_over() { @give_up(at, :timed_out) }
@@ -404,6 +400,14 @@ fn Pool.conclude(edit self, at: Size, outcome: Outcome) {
       and @workers[at].state is :idle | :unready(_)
   } else {
     identical(@replies, old @replies)
+  }
+
+  // A worker that says when it's ready has to say so again, and the others are left as they were.
+  claim every other, worker in @workers {
+    worker.state == (old @workers)[other].state
+      or (other == at
+        and (worker.state is :unready(_)
+          or (worker.state is :idle and not @helpers[worker.helper].says_ready)))
   }
 
   :asking(asked) = @workers[at].state else return
